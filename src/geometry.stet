@@ -1,0 +1,44 @@
+// Points and lines on the floor. All of it is in whole micrometers, so the arithmetic is exact.
+
+pub const micrometers_per_meter = 1_000_000
+
+// 1,000 km. A product of three lengths has to fit in an i128.
+pub const max_coordinate = 1_000_000_000_000
+
+// How far a point may be from where it was meant to be, on each axis. This is 0.1 mm.
+pub const tolerance = 100
+
+pub type Coordinate = Int where -max_coordinate <= it <= max_coordinate
+pub data Point { x: Coordinate, y: Coordinate }
+
+// The part of a line that's between two points.
+pub data Segment { from: Point, to: Point }
+
+pub type Side = left | on | right
+
+// How far the point is to the left of the line, times the segment's length.
+pub fn Segment.offset(self, point: Point) -> i128 {
+  i128(@to.x - @from.x) * (point.y - @from.y) - i128(@to.y - @from.y) * (point.x - @from.x)
+}
+
+// The largest offset that a point on the line can get from being moved by the tolerance.
+pub fn Segment.margin(self) -> Int {
+  tolerance * ((@to.x - @from.x).abs() + (@to.y - @from.y).abs())
+}
+
+// The line goes on past the segment's ends. Every point is on a segment that has no length.
+pub fn Segment.side(self, point: Point) -> Side {
+  offset = @offset(point)
+  if offset > @margin() { :left } else if offset < -@margin() { :right } else { :on }
+}
+
+// Whether the points are on opposite sides of the line, with neither of them on it.
+pub fn Segment.separates(self, a: Point, b: Point) -> Bool {
+  (@side(a), @side(b)) is (:left, :right) | (:right, :left)
+}
+
+pub fn Segment.length_in_meters(self) -> F64 {
+  width = F64(@to.x - @from.x)
+  height = F64(@to.y - @from.y)
+  (width * width + height * height).sqrt() / F64(micrometers_per_meter)
+}

@@ -1,0 +1,35 @@
+fn segment(x1: Coordinate, y1: Coordinate, x2: Coordinate, y2: Coordinate) -> Segment {
+  Segment { from: Point { x: x1, y: y1 }, to: Point { x: x2, y: y2 } }
+}
+
+test "a point is on a line up to 0.1 mm away, and no further" {
+  east = segment(0, 0, 1_000_000, 0)
+  expect east.side(Point { x: 5_000_000, y: 101 }) == :left
+  expect east.side(Point { x: 5_000_000, y: 100 }) == :on
+  expect east.side(Point { x: 5_000_000, y: -100 }) == :on
+  expect east.side(Point { x: 5_000_000, y: -101 }) == :right
+}
+
+type Nudge = Int where -100 <= it <= 100
+
+test "a point on any line stays on it when it's nudged" (x: i16, y: i16, dx: Nudge, dy: Nudge) {
+  expect segment(0, 0, x, y).side(Point { x: Int(x) * 7 + dx, y: Int(y) * 7 + dy }) == :on
+}
+
+test "a line separates only points that are clear of it on both sides" {
+  north = segment(0, 0, 0, 1000)
+  west = Point { x: -500, y: 9000 }
+  east = Point { x: 500, y: 0 }
+  expect north.separates(west, east) and north.separates(east, west)
+  expect not north.separates(west, west)
+  expect not north.separates(west, Point { x: 50, y: 0 })
+  expect not segment(0, 0, 0, 0).separates(west, east)
+}
+
+test "the farthest points don't overflow" {
+  far = max_coordinate
+  expect segment(-far, -far, far, far).side(Point { x: -far, y: far }) == :left
+  expect segment(-far, 0, far, 0).length_in_meters() == 2_000_000.0
+}
+
+expect segment(1_000_000, 0, 4_000_000, -4_000_000).length_in_meters() == 5.0
