@@ -1,0 +1,81 @@
+// Lengths here are in meters. Only the sum of the losses matters, so they have no unit.
+fn point(x: F64, y: F64) -> Point { Point { x: micrometers(x), y: micrometers(y) } }
+
+fn micrometers(meters: F64) -> Coordinate {
+  (meters * 1e6).round().to_int() else panic("a test's lengths are finite")
+}
+
+fn segment(x1: F64, y1: F64, x2: F64, y2: F64) -> Segment {
+  Segment { from: point(x1, y1), to: point(x2, y2) }
+}
+
+fn wall(x1: F64, y1: F64, x2: F64, y2: F64, loss: Loss) -> Wall {
+  Wall { line: segment(x1, y1, x2, y2), loss }
+}
+
+const east = segment(0, 0, 10, 0)
+
+test "a ray pays for each wall in its way, and no other" {
+  expect loss_along(east, [wall(2, -1, 2, 1, 3), wall(5, 1, 7, -1, 10)]) == 13
+  expect loss_along(east, [wall(-1, -1, -1, 1, 3), wall(11, -1, 11, 1, 3)]) == 0
+  expect loss_along(east, [wall(2, 1, 2, 2, 3), wall(0, 1, 10, 1, 3)]) == 0
+}
+
+test "a corner of any shape pays its greatest loss once" {
+  up = wall(5, 0, 4, 1, 3)
+  expect loss_along(east, [up, wall(5, 0, 4, -1, 10)]) == 10
+  expect loss_along(east, [up, wall(5, 0, 6, 1, 10)]) == 10  // The ray only grazes this one.
+  expect loss_along(east, [up, wall(4, -1, 6, 1, 10)]) == 10
+  expect loss_along(east, [wall(4, 1, 6, -1, 12), wall(4, -1, 6, 1, 10)]) == 12
+}
+
+test "a corner is recognized despite rounding error" {
+  // The ray passes through (1, 1/3), which no decimal can name.
+  ray = segment(0, 0, 3, 1)
+  y = each(0.3333, 0.333333, 0.3334)
+  other_y = each(0.3333, 0.333333, 0.3334)
+  other_x = each(0.9999, 1.0, 1.0001)
+  expect loss_along(ray, [wall(1, y, 1, 5, 3), wall(other_x, other_y, 5, 0.3333, 10)]) == 10
+  expect loss_along(ray, [wall(1, y, 1, 5, 3), wall(other_x, other_y, -5, 0.3333, 10)]) == 10
+}
+
+test "a ray that misses a corner by a millimeter pays for both walls or neither" {
+  expect loss_along(east, [wall(5, -0.001, 4, 1, 3), wall(5, -0.001, 6, 1, 10)]) == 13
+  expect loss_along(east, [wall(5, 0.001, 4, 1, 3), wall(5, 0.001, 6, 1, 10)]) == 0
+}
+
+test "a ray along a wall pays only for the walls that meet it" {
+  along = wall(1, 0, 9, 0, 20)
+  expect loss_along(east, [along]) == 0
+  expect loss_along(east, [along, wall(3, 0, 3, 1, 3), wall(6, 0, 6, -1, 4)]) == 7
+}
+
+test "a shallow crossing pays once, even with joints beside the ray" {
+  expect loss_along(east, [wall(0, -0.001, 10, 0.001, 5)]) == 5
+  pieces = [
+    wall(0, -0.001, 4.75, -0.00005, 5),
+    wall(4.75, -0.00005, 5.25, 0.00005, 5),
+    wall(5.25, 0.00005, 10, 0.001, 5),
+  ]
+  expect loss_along(east, pieces) == 5
+}
+
+test "a wall that a ray starts or ends on is free" {
+  expect loss_along(east, [wall(0, -1, 0, 1, 3), wall(9, -1, 11, 1, 3)]) == 0
+  expect loss_along(east, [wall(0.001, -1, 0.001, 1, 3), wall(9.999, -1, 9.999, 1, 4)]) == 7
+  expect loss_along(segment(1, 0.333333, 1, each(-5.0, 5.0)), [wall(0, 0, 3, 1, 3)]) == 0
+}
+
+test "a wall that's drawn twice pays once, and one with no length is free" {
+  expect loss_along(east, [wall(2, -1, 2, 1, 3), wall(2, 4, 2, -4, 3)]) == 3
+  expect loss_along(east, [wall(2, 0, 2, 0, 3)]) == 0
+  expect loss_along(segment(2, 0, 2, 0), [wall(2, -1, 2, 1, 3)]) == 0
+}
+
+test "the longest ray and wall don't overflow" {
+  expect loss_along(segment(-1e6, -1e6, 1e6, 1e6), [wall(-1e6, 1e6, 1e6, -1e6, 3)]) == 3
+}
+
+test "a ray costs the same both ways" (ray: Segment, walls: [Wall]) {
+  expect loss_along(ray, walls) == loss_along(Segment { from: ray.to, to: ray.from }, walls)
+}
