@@ -1,3 +1,5 @@
+import random
+
 // Lengths here are in meters. Only the sum of the losses matters, so they have no unit.
 fn point(x: F64, y: F64) -> Point { Point { x: micrometers(x), y: micrometers(y) } }
 
@@ -78,4 +80,73 @@ test "the longest ray and wall don't overflow" {
 
 test "a ray costs the same both ways" (ray: Segment, walls: [Wall]) {
   expect loss_along(ray, walls) == loss_along(Segment { from: ray.to, to: ray.from }, walls)
+}
+
+// The tests below draw on a small lattice, where corners, overlaps and rays along walls are common.
+data Stroke { x1: Int, y1: Int, x2: Int, y2: Int, loss: Loss }
+
+fn random_stroke(edit rng: random.Rng) -> Stroke {
+  Stroke {
+    x1: rng.below(6),
+    y1: rng.below(6),
+    x2: rng.below(6),
+    y2: rng.below(6),
+    loss: rng.below(20),
+  }
+}
+
+// The textbook way, with exact fractions and no tolerance: find how far along the ray each wall
+// meets it, and pay the greatest loss at each of those points.
+fn model_loss(ray: Stroke, strokes: [Stroke]) -> Int {
+  var worst = Map<(Int, Int), Int>()
+  for stroke in strokes {
+    (ray_x, ray_y) = (ray.x2 - ray.x1, ray.y2 - ray.y1)
+    (wall_x, wall_y) = (stroke.x2 - stroke.x1, stroke.y2 - stroke.y1)
+    (gap_x, gap_y) = (stroke.x1 - ray.x1, stroke.y1 - ray.y1)
+    determinant = ray_x * wall_y - ray_y * wall_x
+    whole = determinant.abs()
+    on_ray = (gap_x * wall_y - gap_y * wall_x) * determinant.sign()
+    on_wall = (gap_x * ray_y - gap_y * ray_x) * determinant.sign()
+    if 0 < on_ray < whole and 0 <= on_wall <= whole {
+      common = on_ray.gcd(whole)
+      edit loss = worst.get_or_insert((on_ray / common, whole / common), 0)
+      loss = max(loss, stroke.loss)
+    }
+  }
+
+  worst.values().sum()
+}
+
+// The point that's `share` of the way along, on a lattice that's turned by `angle`. It's rounded to
+// a micrometer, so a turned lattice has rounding error in every coordinate.
+fn Stroke.point_at(self, share: F64, angle: F64) -> Point {
+  x = F64(@x1) + share * F64(@x2 - @x1)
+  y = F64(@y1) + share * F64(@y2 - @y1)
+  point(x * angle.cos() - y * angle.sin(), x * angle.sin() + y * angle.cos())
+}
+
+fn Stroke.piece(self, start: F64, end: F64, angle: F64) -> Wall {
+  Wall { line: Segment { from: @point_at(start, angle), to: @point_at(end, angle) }, loss: @loss }
+}
+
+test "matches exact fractions, however the plan is turned, cut and ordered" (seed: u64) {
+  var rng = random.new(seed)
+  for round in 0..100 {
+    angle = if round % 2 == 0 { 0.0 } else { rng.float() * 7.0 }
+    ray = random_stroke(edit rng)
+    var strokes = List<Stroke>(), whole = List<Wall>(), pieces = List<Wall>()
+    for _ in 0..8 {
+      stroke = random_stroke(edit rng)
+      joint = F64(1 + rng.below(11)) / 12.0
+      strokes.push(stroke)
+      whole.push(stroke.piece(0.0, 1.0, angle))
+      pieces.push(stroke.piece(0.0, joint, angle))
+      pieces.push(stroke.piece(1.0, joint, angle))
+    }
+
+    rng.shuffle(edit pieces)
+    line = ray.piece(0.0, 1.0, angle).line
+    expect loss_along(line, whole) == model_loss(ray, strokes)
+    expect loss_along(line, pieces) == model_loss(ray, strokes)
+  }
 }
