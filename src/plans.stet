@@ -1,0 +1,41 @@
+// A floor plan, and the ratio that it gives at any spot.
+import ./decibels { Level }
+import ./geometry { Coordinate, Point, Segment }
+import ./radio { Channel, PathLoss, Signal }
+import ./walls { Wall }
+
+pub data Transmitter { spot: Point, power: Level, channel: Channel }
+
+pub type Step = Coordinate where it > 0
+
+// The coordinates that are sampled: `low`, and each step after it that doesn't pass `high`.
+pub data Axis { low: Coordinate, high: Coordinate, step: Step } where low <= high
+
+pub fn Axis.count(self) -> Int { (@high - @low) / @step + 1 }
+
+pub fn Axis.at(self, index: Int) -> Coordinate {
+  require 0 <= index < @count()
+
+  @low + index * @step
+}
+
+pub data Grid { x: Axis, y: Axis }
+
+pub data Plan {
+  grid: Grid,
+  noise: Level,
+  path_loss: PathLoss,
+  transmitters: List<Transmitter>,
+  walls: List<Wall>,
+} where not transmitters.is_empty()
+
+fn Plan.signal(self, transmitter: Transmitter, spot: Point) -> Signal {
+  ray = Segment { from: transmitter.spot, to: spot }
+  loss = @path_loss.over(ray.length_in_meters()) + walls.loss_along(ray, @walls)
+  Signal { level: transmitter.power - loss, channel: transmitter.channel }
+}
+
+// The signal-to-interference ratio, in decibels.
+pub fn Plan.ratio_at(self, spot: Point) -> F64 {
+  radio.ratio(@transmitters.map(transmitter => @signal(transmitter, spot)), @noise)
+}
