@@ -1,0 +1,134 @@
+// Reads the text of a floor plan. README.md describes the format.
+import ./decibels { Level, Loss }
+import ./geometry { Coordinate, Point, Segment }
+import ./plans { Axis, Grid, Plan, Step, Transmitter }
+import ./radio { Channel, PathLoss }
+import ./walls { Wall }
+
+pub data Mistake { message: Text }
+
+table Keyword | word: Str         | operands: Str {
+  grid        | "grid"            | "X1 Y1 X2 Y2 STEP"
+  noise       | "noise"           | "DBM"
+  loss_at_1m  | "loss-at-1m"      | "DB"
+  per_decade  | "loss-per-decade" | "DB"
+  transmitter | "transmitter"     | "X Y DBM CHANNEL"
+  wall        | "wall"            | "X1 Y1 X2 Y2 DB"
+}
+
+// Meters and decibels are both kept in millionths. The range is tested before rounding.
+fn read_millionths(word: Str, what: Str, low: Int, high: Int) -> Int {
+  number = word.to_float() else fail Mistake { message: "{what} must be a number, not '{word}'" }
+  millionths = number * 1e6
+  if not (F64(low) <= millionths <= F64(high)) {
+    range = "{(F64(low) / 1e6).without_exponent()} to {(F64(high) / 1e6).without_exponent()}"
+    fail Mistake { message: "{what} must be from {range}, not {word}" }
+  }
+
+  millionths.round().to_int(low, high) else panic("rounding stays between two whole numbers")
+}
+
+fn read_coordinate(word: Str) -> Coordinate {
+  read_millionths(word, "a coordinate", -geometry.max_coordinate, geometry.max_coordinate)
+}
+
+fn read_step(word: Str) -> Step {
+  read_millionths(word, "the step", 1, geometry.max_coordinate)
+}
+
+fn read_level(word: Str) -> Level {
+  read_millionths(word, "a power", -decibels.max_level, decibels.max_level)
+}
+
+fn read_loss(word: Str) -> Loss { read_millionths(word, "a loss", 0, decibels.max_level) }
+
+fn read_channel(word: Str) -> Channel {
+  word.parse_digits(10) else fail Mistake { message: "'{word}' isn't a channel number" }
+}
+
+fn read_point(x: Str, y: Str) -> Point { Point { x: read_coordinate(x), y: read_coordinate(y) } }
+
+fn grid_between(a: Point, b: Point, step: Step) -> Grid {
+  Grid {
+    x: Axis { low: min(a.x, b.x), high: max(a.x, b.x), step },
+    y: Axis { low: min(a.y, b.y), high: max(a.y, b.y), step },
+  }
+}
+
+// What the lines so far have said.
+type Draft {
+  grid: Grid? = none,
+  noise: Level? = none,
+  at_one_meter: Loss? = none,
+  per_decade: Loss? = none,
+  transmitters: List<Transmitter> = [],
+  walls: List<Wall> = [],
+}
+
+fn set_once<T>(edit setting: T?, take value: T, keyword: Keyword) {
+  if setting is not none {
+    fail Mistake { message: "there's already a {keyword.word} line" }
+  }
+
+  setting = value
+}
+
+fn Draft.add(edit self, keyword: Keyword, operands: [Str]) {
+  match (keyword, operands) {
+    (:grid, [x1, y1, x2, y2, step]) => {
+      grid = grid_between(read_point(x1, y1), read_point(x2, y2), read_step(step))
+      set_once(edit @grid, grid, keyword)
+    }
+    (:noise, [level]) => set_once(edit @noise, read_level(level), keyword)
+    (:loss_at_1m, [loss]) => set_once(edit @at_one_meter, read_loss(loss), keyword)
+    (:per_decade, [loss]) => set_once(edit @per_decade, read_loss(loss), keyword)
+    (:transmitter, [x, y, power, channel]) => @transmitters.push(Transmitter {
+      spot: read_point(x, y),
+      power: read_level(power),
+      channel: read_channel(channel),
+    })
+    (:wall, [x1, y1, x2, y2, loss]) => {
+      line = Segment { from: read_point(x1, y1), to: read_point(x2, y2) }
+      @walls.push(Wall { line, loss: read_loss(loss) })
+    }
+    else => fail Mistake { message: "expected '{keyword.word} {keyword.operands}'" }
+  }
+}
+
+fn Draft.add_line(edit self, line: Str) {
+  words = line.cut('#').0.words().list()
+  first = words.first() else return
+  keyword = Keyword.all.first_where(known => known.word == first) else {
+    choices = Keyword.all.map(known => known.word).join(", ")
+    fail Mistake { message: "'{first}' isn't one of {choices}" }
+  }
+
+  @add(keyword, words[1..])
+}
+
+fn missing(keyword: Keyword) -> Mistake {
+  Mistake { message: "the plan needs a line '{keyword.word} {keyword.operands}'" }
+}
+
+fn Draft.finish(take self) -> Plan {
+  grid = @grid else fail missing(:grid)
+  noise = @noise else fail missing(:noise)
+  at_one_meter = @at_one_meter else fail missing(:loss_at_1m)
+  per_decade = @per_decade else fail missing(:per_decade)
+  if @transmitters.is_empty() { fail missing(:transmitter) }
+  path_loss = PathLoss { at_one_meter, per_decade }
+  Plan { grid, noise, path_loss, transmitters: @transmitters, walls: @walls }
+}
+
+// Bytes that aren't UTF-8 do no harm in a comment, and are a mistake anywhere else.
+pub fn parse(contents: [u8]) -> Plan {
+  text = contents.utf8_lossy()
+  var draft = Draft {}
+  for index, line in text.trim_prefix("\u{feff}").lines() {
+    draft.add_line(line) catch mistake {
+      fail Mistake { message: "line {index + 1}: {mistake.message}" }
+    }
+  }
+
+  draft.finish()
+}

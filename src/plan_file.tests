@@ -1,0 +1,79 @@
+const smallest = """
+  grid 4 0 0 2 0.5
+  noise -95
+  loss-at-1m 40
+  loss-per-decade 30.5
+  transmitter 1 -2 20 06
+  """
+
+fn mistake_in(text: Str) -> Text {
+  _ = parse(text) catch mistake { return mistake.message }
+  "no mistake"
+}
+
+test "every kind of line is read" {
+  expect parse("{smallest}\nwall 0.30000000000000004 1e1 -0.6666666 +2 3.5") == Plan {
+    grid: Grid {
+      x: Axis { low: 0, high: 4_000_000, step: 500_000 },
+      y: Axis { low: 0, high: 2_000_000, step: 500_000 },
+    },
+    noise: -95_000_000,
+    path_loss: PathLoss { at_one_meter: 40_000_000, per_decade: 30_500_000 },
+    transmitters: [
+      Transmitter { spot: Point { x: 1_000_000, y: -2_000_000 }, power: 20_000_000, channel: 6 },
+    ],
+    walls: [
+      Wall {
+        line: Segment {
+          from: Point { x: 300_000, y: 10_000_000 },
+          to: Point { x: -666_667, y: 2_000_000 },
+        },
+        loss: 3_500_000,
+      },
+    ],
+  }
+}
+
+test "comments, spacing, line order and a Windows editor's habits change nothing" {
+  lines = smallest.replace(" ", " \t").lines().reversed().join(" # note\r\n\r\n")
+  expect parse(concat(["\u{feff}# caf", [0xe9], "\r\n", lines])) == parse(smallest)
+}
+
+test "a mistake is reported with its line" {
+  (line, message) = each(
+    ("wall 0 0 1 1", "expected 'wall X1 Y1 X2 Y2 DB'"),
+    ("wall 0 0 1 1 3 4", "expected 'wall X1 Y1 X2 Y2 DB'"),
+    ("wall 0 0 1,5 1 3", "a coordinate must be a number, not '1,5'"),
+    ("wall 0 0 nan 1 3", "a coordinate must be a number, not 'nan'"),
+    ("wall 0 0 1e308 1 3", "a coordinate must be from -1000000 to 1000000, not 1e308"),
+    ("wall 0 0 1 1 -3", "a loss must be from 0 to 10000, not -3"),
+    ("transmitter 0 0 10001 1", "a power must be from -10000 to 10000, not 10001"),
+    ("transmitter 0 0 20 1.5", "'1.5' isn't a channel number"),
+    ("transmitter 0 0 20 -1", "'-1' isn't a channel number"),
+    ("grid 0 0 1 1 0", "the step must be from 0.000001 to 1000000, not 0"),
+    ("grid 0 0 1 1 1", "there's already a grid line"),
+    ("noise -90", "there's already a noise line"),
+    ("loss-at-1m 1", "there's already a loss-at-1m line"),
+    ("loss-per-decade 1", "there's already a loss-per-decade line"),
+    ("door", "'door' isn't one of grid, noise, loss-at-1m, loss-per-decade, transmitter, wall"),
+  )
+  expect mistake_in("{smallest}\n\n{line}") == "line 7: {message}"
+}
+
+test "the ends of each range are allowed" {
+  expect mistake_in("{smallest}\nwall -1e6 -1e6 1e6 1e6 10000\nwall 0 0 1 1 0") == "no mistake"
+  expect mistake_in(smallest.replace("0.5\n", "0.000001\n")) == "no mistake"
+}
+
+test "nothing but the walls may be left out" {
+  word = each("grid", "noise", "loss-at-1m", "loss-per-decade", "transmitter")
+  expect mistake_in(smallest.replace(word, "#")).starts_with("the plan needs a line '{word} ")
+}
+
+test "a damaged plan is refused, or gives a finite ratio" (position: u16, new_byte: u8?) {
+  var input = concat([smallest, "\nwall 0 -1 3 -1e0 5"])
+  index = Int(position) % input.size
+  if new_byte is some(byte) { input[index] = byte } else { input.truncate(index) }
+  plan = parse(input) catch _ { return }
+  expect plan.ratio_at(Point { x: 0, y: 0 }).is_finite()
+}
