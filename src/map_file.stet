@@ -1,0 +1,32 @@
+// Writes a plan's map as CSV, laid out as the floor is: x grows to the right, and y grows upward.
+import decimal
+import ./geometry { Coordinate, Point }
+import ./plans { Plan }
+
+fn meters_text(coordinate: Coordinate) -> Text {
+  decimal.text(coordinate, 6).without_trailing_zeros()
+}
+
+// Going by way of an integer keeps a ratio that's just below zero from printing as -0.00.
+fn ratio_text(ratio: F64) -> Text {
+  hundredths = (ratio * 100.0).round().to_int() else panic("a ratio is finite")
+  decimal.text(hundredths, 2)
+}
+
+// The map is passed to `add` a piece at a time, so it needn't fit in memory.
+pub fn write<E>(plan: Plan, add: fn([u8]) fails E) {
+  grid = plan.grid
+  add("y/x")
+  for column in 0..grid.x.count() { add(",{meters_text(grid.x.at(column))}") }
+  add("\n")
+
+  for row in reverse 0..grid.y.count() {
+    y = grid.y.at(row)
+    add(meters_text(y))
+    for column in 0..grid.x.count() {
+      add(",{ratio_text(plan.ratio_at(Point { x: grid.x.at(column), y }))}")
+    }
+
+    add("\n")
+  }
+}
