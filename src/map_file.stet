@@ -1,7 +1,11 @@
 // Writes a plan's map as CSV, laid out as the floor is: x grows to the right, and y grows upward.
 import decimal
+import parallel
 import ./geometry { Coordinate, Point }
 import ./plans { Plan }
+
+// How many spots of a row are worked out together, on all cores.
+const batch_size = 4096
 
 fn meters_text(coordinate: Coordinate) -> Text {
   decimal.text(coordinate, 6).without_trailing_zeros()
@@ -23,8 +27,10 @@ pub fn write<E>(plan: Plan, add: fn([u8]) fails E) {
   for row in reverse 0..grid.y.count() {
     y = grid.y.at(row)
     add(meters_text(y))
-    for column in 0..grid.x.count() {
-      add(",{ratio_text(plan.ratio_at(Point { x: grid.x.at(column), y }))}")
+    for first in 0..grid.x.count() by batch_size {
+      count = min(batch_size, grid.x.count() - first)
+      ratios = parallel.filled_by(count, at => plan.ratio_at(Point { x: grid.x.at(first + at), y }))
+      for ratio in ratios { add(",{ratio_text(ratio)}") }
     }
 
     add("\n")
