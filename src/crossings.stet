@@ -2,15 +2,66 @@
 // which costs the greatest of their losses.
 import ./decibels { Loss }
 
+part proofs/crossings
+
 // A wall covers the positions `start..end` along a ray.
 pub data Touch { start: Int, end: Int, loss: Loss } where start < end
 
-pub fn total_loss(take touches: List<Touch>) -> Int {
-  touches.sort_by_int(touch => touch.start)
+pub spec fn is_covered(touches: [Touch], at: Int) -> Bool {
+  any touch in touches { touch.start <= at < touch.end }
+}
+
+// The greatest loss that covers a position, or 0.
+pub spec fn heaviest(touches: [Touch], at: Int) -> Int {
+  claim result >= 0
+  claim every touch in touches {
+    if touch.start <= at < touch.end { touch.loss <= result }
+  }
+
+  claim result == 0
+    or any touch in touches { touch.start <= at < touch.end and touch.loss == result }
+
+  last = touches.last() else return 0
+  before = heaviest(touches[..touches.size - 1], at)
+  if last.start <= at < last.end { max(before, last.loss) } else { before }
+}
+
+// The greatest loss since the last position that nothing covers.
+pub spec fn charge_at(touches: [Touch], at: Int) -> Int {
+  decreases at - Int.min_value() + 1
+  claim result >= 0
+
+  if at < Int.min_value() or not is_covered(touches, at) { return 0 }
+  max(charge_at(touches, at - 1), heaviest(touches, at))
+}
+
+// Walks the ray one position at a time, and pays whenever the crossing that it's in gets dearer.
+pub spec fn paid_by(touches: [Touch], at: Int) -> Int {
+  decreases at - Int.min_value() + 1
+
+  if at < Int.min_value() { return 0 }
+  paid_by(touches, at - 1) + max(charge_at(touches, at) - charge_at(touches, at - 1), 0)
+}
+
+pub fn total_loss(touches: [Touch]) -> Int {
+  claim result == paid_by(touches, Int.max_value())
+
+  var sorted = copy touches
+  sorted.sort_by_int(touch => touch.start)
 
   // The latest crossing ends at `reach`, and `charged` is the part of the total that's for it.
   var total = 0, charged = 0, reach = Int.min_value()
-  for touch in touches {
+  spec var latest = Int.min_value()
+  proof nothing_is_free(sorted[..0], latest)
+  for index, touch in sorted {
+    invariant is_swept(sorted[..index], latest, reach)
+    invariant every later in index..sorted.size { latest <= sorted[later].start }
+    invariant total == paid_by(sorted[..index], latest)
+    invariant charged == charge_at(sorted[..index], latest)
+
+    proof one_more(sorted[..index], touch, latest, reach)
+    prove sorted[..index + 1] == sorted[..index] + [touch]
+
     if touch.start > reach { charged = 0 }
     if touch.loss > charged {
       total += touch.loss - charged
@@ -18,7 +69,11 @@ pub fn total_loss(take touches: List<Touch>) -> Int {
     }
 
     reach = max(reach, touch.end)
+    spec latest = touch.start
   }
 
+  prove sorted[..sorted.size] == sorted
+  proof after_the_last_start(sorted, latest, reach, Int.max_value())
+  proof same_cover_same_cost(sorted, touches, Int.max_value())
   total
 }
