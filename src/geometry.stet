@@ -14,10 +14,13 @@ pub data Point { x: Coordinate, y: Coordinate }
 // The part of a line that's between two points.
 pub data Segment { from: Point, to: Point }
 
+const max_offset: i128 = 8 * i128(max_coordinate) * max_coordinate
+pub type Offset = i128 where -max_offset <= it <= max_offset
+
 pub type Side = left | on | right
 
 // How far the point is to the left of the line, times the segment's length.
-pub fn Segment.offset(self, point: Point) -> i128 {
+pub fn Segment.offset(self, point: Point) -> Offset {
   i128(@to.x - @from.x) * (point.y - @from.y) - i128(@to.y - @from.y) * (point.x - @from.x)
 }
 

@@ -5,12 +5,14 @@
 // together cover just what the whole would, so neither needs to be looked for.
 import ./crossings { Touch }
 import ./decibels { Loss }
-import ./geometry { Coordinate, Point, Segment, tolerance }
+import ./geometry { Coordinate, Offset, Point, Segment, tolerance }
+
+part proofs/redrawing
 
 pub data Wall { line: Segment, loss: Loss }
 
 // Where a point is, as a ray sees it.
-data Place { position: Coordinate, offset: i128 }
+data Place { position: Coordinate, offset: Offset }
 
 // Positions are measured on the axis that the ray follows more closely, which keeps them exact.
 fn place(ray: Segment, point: Point) -> Place {
@@ -19,14 +21,17 @@ fn place(ray: Segment, point: Point) -> Place {
 }
 
 // The position, rounded down, at which the line from `right` to `left` has this offset.
-fn position_at(right: Place, left: Place, offset: i128) -> Int {
+fn position_at(right: Place, left: Place, offset: Offset) -> Int {
   require right.offset < left.offset, right.offset <= offset <= left.offset
+  claim result == exact_position(right, left, offset)
 
   shift = (offset - right.offset) * (left.position - right.position)
   right.position + Int(shift.floor_div(left.offset - right.offset))
 }
 
 fn Wall.touch(self, ray: Segment) -> Touch? {
+  claim never panics
+
   from = place(ray, @line.from)
   to = place(ray, @line.to)
   (right, left) = if from.offset < to.offset { (from, to) } else { (to, from) }
