@@ -4,6 +4,8 @@ import ./geometry { Coordinate, Point, Segment }
 import ./radio { Channel, PathLoss, Signal }
 import ./walls { Wall }
 
+part proofs/plans
+
 pub data Transmitter { spot: Point, power: Level, channel: Channel }
 
 pub type Step = Coordinate where it > 0
@@ -38,25 +40,4 @@ fn Plan.signal(self, transmitter: Transmitter, spot: Point) -> Signal {
 // The signal-to-interference ratio, in decibels.
 pub fn Plan.ratio_at(self, spot: Point) -> F64 {
   radio.ratio(@transmitters.map(transmitter => @signal(transmitter, spot)), @noise)
-}
-
-// Reordering the walls, or listing one twice, changes no spot's ratio.
-pub proof fn wall_order_is_ignored(plan: Plan, other: Plan, spot: Point) {
-  require identical(other, Plan { ..plan, walls: other.walls })
-  require every wall in plan.walls { other.walls.has(wall) }
-  require every wall in other.walls { plan.walls.has(wall) }
-  require every transmitter in plan.transmitters { plan.signal(transmitter, spot) returns _ }
-  require every transmitter in plan.transmitters { other.signal(transmitter, spot) returns _ }
-  claim if plan.ratio_at(spot) returns before and other.ratio_at(spot) returns after {
-    identical(before, after)
-  }
-
-  prove every transmitter in plan.transmitters {
-    plan.signal(transmitter, spot) == other.signal(transmitter, spot)
-  } by {
-    walls.order_is_ignored(plan.walls, other.walls, Segment { from: transmitter.spot, to: spot })
-  }
-
-  prove plan.transmitters.map(transmitter => plan.signal(transmitter, spot))
-    == other.transmitters.map(transmitter => other.signal(transmitter, spot))
 }

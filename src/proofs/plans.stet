@@ -1,0 +1,47 @@
+part of plans
+
+// The plans differ only in their walls, and each signal at the spot can be worked out in both.
+pub spec fn are_comparable(plan: Plan, other: Plan, spot: Point) -> Bool {
+  identical(other, Plan { ..plan, walls: other.walls }) and every transmitter in plan.transmitters {
+    plan.signal(transmitter, spot) returns _ and other.signal(transmitter, spot) returns _
+  }
+}
+
+// Reordering the walls, or listing one twice, changes no spot's ratio.
+pub proof fn wall_order_is_ignored(plan: Plan, other: Plan, spot: Point) {
+  require are_comparable(plan, other, spot)
+  require every wall in plan.walls { other.walls.has(wall) }
+  require every wall in other.walls { plan.walls.has(wall) }
+  claim if plan.ratio_at(spot) returns before and other.ratio_at(spot) returns after {
+    identical(before, after)
+  }
+
+  prove every transmitter in plan.transmitters {
+    plan.signal(transmitter, spot) == other.signal(transmitter, spot)
+  } by {
+    walls.order_is_ignored(plan.walls, other.walls, Segment { from: transmitter.spot, to: spot })
+  }
+
+  prove plan.transmitters.map(transmitter => plan.signal(transmitter, spot))
+    == other.transmitters.map(transmitter => other.signal(transmitter, spot))
+}
+
+// Redrawing a wall as two joined pieces changes no spot's ratio.
+pub proof fn redrawing_is_ignored(plan: Plan, other: Plan, cut: walls.Cut, spot: Point) {
+  require are_comparable(plan, other, spot), walls.is_redrawn(plan.walls, other.walls, cut)
+  claim if plan.ratio_at(spot) returns before and other.ratio_at(spot) returns after {
+    identical(before, after)
+  }
+
+  prove every transmitter in plan.transmitters {
+    plan.signal(transmitter, spot) == other.signal(transmitter, spot)
+  } by {
+    walls.cutting_is_ignored(plan.walls, other.walls, cut, Segment {
+      from: transmitter.spot,
+      to: spot,
+    })
+  }
+
+  prove plan.transmitters.map(transmitter => plan.signal(transmitter, spot))
+    == other.transmitters.map(transmitter => other.signal(transmitter, spot))
+}
