@@ -43,8 +43,23 @@ pub spec fn paid_by(touches: [Touch], at: Int) -> Int {
   paid_by(touches, at - 1) + max(charge_at(touches, at) - charge_at(touches, at - 1), 0)
 }
 
+pub spec fn all_overlap(touches: [Touch]) -> Bool {
+  every a in touches {
+    every b in touches { a.start < b.end }
+  }
+}
+
 pub fn total_loss(touches: [Touch]) -> Int {
   claim result == paid_by(touches, Int.max_value())
+
+  // No touch is free, and none is paid for twice.
+  claim result >= 0 and every touch in touches { touch.loss <= result }
+  claim result <= touches.sum(touch => touch.loss)
+
+  // Touches that all overlap cost as much as one of them.
+  claim if all_overlap(touches) {
+    result == 0 or any touch in touches { touch.loss == result }
+  }
 
   var sorted = copy touches
   sorted.sort_by_int(touch => touch.start)
@@ -58,6 +73,12 @@ pub fn total_loss(touches: [Touch]) -> Int {
     invariant every later in index..sorted.size { latest <= sorted[later].start }
     invariant total == paid_by(sorted[..index], latest)
     invariant charged == charge_at(sorted[..index], latest)
+
+    invariant 0 <= charged <= total <= sorted[..index].sum(done => done.loss)
+    invariant every done in sorted[..index] { done.loss <= total }
+    invariant if all_overlap(sorted) {
+      total == charged and (total == 0 or any done in sorted { done.loss == total })
+    }
 
     proof one_more(sorted[..index], touch, latest, reach)
     prove sorted[..index + 1] == sorted[..index] + [touch]

@@ -7,7 +7,7 @@ import ./crossings { Touch }
 import ./decibels { Loss }
 import ./geometry { Coordinate, Offset, Point, Segment, tolerance }
 
-part proofs/redrawing
+part proofs/charges, proofs/redrawing
 
 pub data Wall { line: Segment, loss: Loss }
 
