@@ -43,9 +43,9 @@ pub spec fn paid_by(touches: [Touch], at: Int) -> Int {
   paid_by(touches, at - 1) + max(charge_at(touches, at) - charge_at(touches, at - 1), 0)
 }
 
-pub spec fn all_overlap(touches: [Touch]) -> Bool {
+pub spec fn all_meet(touches: [Touch]) -> Bool {
   every a in touches {
-    every b in touches { a.start < b.end }
+    every b in touches { a.start <= b.end }
   }
 }
 
@@ -56,8 +56,8 @@ pub fn total_loss(touches: [Touch]) -> Int {
   claim result >= 0 and every touch in touches { touch.loss <= result }
   claim result <= touches.sum(touch => touch.loss)
 
-  // Touches that all overlap cost as much as one of them.
-  claim if all_overlap(touches) {
+  // Touches that all overlap or adjoin cost as much as one of them.
+  claim if all_meet(touches) {
     result == 0 or any touch in touches { touch.loss == result }
   }
 
@@ -76,7 +76,7 @@ pub fn total_loss(touches: [Touch]) -> Int {
 
     invariant 0 <= charged <= total <= sorted[..index].sum(done => done.loss)
     invariant every done in sorted[..index] { done.loss <= total }
-    invariant if all_overlap(sorted) {
+    invariant if all_meet(sorted) {
       total == charged and (total == 0 or any done in sorted { done.loss == total })
     }
 

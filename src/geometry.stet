@@ -1,12 +1,12 @@
 // Points and lines on the floor. All of it is in whole micrometers, so the arithmetic is exact.
 
-pub const micrometers_per_meter = 1_000_000
+const micrometers_per_meter = 1_000_000
 
 // 1,000 km. A product of three lengths has to fit in an i128.
 pub const max_coordinate = 1_000_000_000_000
 
 // How far a point may be from where it was meant to be, on each axis. This is 0.1 mm.
-pub const tolerance = 100
+const tolerance = 100
 
 pub type Coordinate = Int where -max_coordinate <= it <= max_coordinate
 pub data Point { x: Coordinate, y: Coordinate }
@@ -15,7 +15,7 @@ pub data Point { x: Coordinate, y: Coordinate }
 pub data Segment { from: Point, to: Point }
 
 const max_offset: i128 = 8 * i128(max_coordinate) * max_coordinate
-pub type Offset = i128 where -max_offset <= it <= max_offset
+type Offset = i128 where -max_offset <= it <= max_offset
 
 pub type Side = left | on | right
 
@@ -24,10 +24,11 @@ pub fn Segment.offset(self, point: Point) -> Offset {
   i128(@to.x - @from.x) * (point.y - @from.y) - i128(@to.y - @from.y) * (point.x - @from.x)
 }
 
+// The segment's width plus its height. Unlike its length, this is a whole number.
+pub fn Segment.extent(self) -> Int { (@to.x - @from.x).abs() + (@to.y - @from.y).abs() }
+
 // The largest offset that a point on the line can get from being moved by the tolerance.
-pub fn Segment.margin(self) -> Int {
-  tolerance * ((@to.x - @from.x).abs() + (@to.y - @from.y).abs())
-}
+pub fn Segment.margin(self) -> Int { tolerance * @extent() }
 
 // The line goes on past the segment's ends. Every point is on a segment that has no length.
 pub fn Segment.side(self, point: Point) -> Side {

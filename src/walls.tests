@@ -1,4 +1,5 @@
 import random
+import ./geometry { Coordinate }
 
 // Lengths here are in meters. Only the sum of the losses matters, so they have no unit.
 fn point(x: F64, y: F64) -> Point { Point { x: micrometers(x), y: micrometers(y) } }
@@ -50,6 +51,13 @@ test "a ray along a wall pays only for the walls that meet it" {
   along = wall(1, 0, 9, 0, 20)
   expect loss_along(east, [along]) == 0
   expect loss_along(east, [along, wall(3, 0, 3, 1, 3), wall(6, 0, 6, -1, 4)]) == 7
+}
+
+test "a ray along a slanted wall doesn't pay for a short piece with a rounded joint" {
+  ray = segment(0, 0, 60, 20)
+  (x, y) = each((30.01, 10.003333), (31.0, 10.3333), (30.000001, 10.0))
+  expect loss_along(ray, [wall(30, 10, 45, 15, 5)]) == 0
+  expect loss_along(ray, [wall(30, 10, x, y, 5), wall(x, y, 45, 15, 5)]) == 0
 }
 
 test "a shallow crossing pays once, even with joints beside the ray" {

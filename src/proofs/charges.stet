@@ -1,9 +1,9 @@
 part of walls
 
-// The ray's ends are on opposite sides of the wall, and the wall isn't all to one side of the ray.
+// The ray's ends are on opposite sides of the wall, and the wall is neither all to one side of the
+// ray nor all on it.
 pub spec fn is_in_the_way(line: Segment, ray: Segment) -> Bool {
-  line.separates(ray.from, ray.to)
-    and (ray.side(line.from) == :on or ray.side(line.from) != ray.side(line.to))
+  line.separates(ray.from, ray.to) and ray.side(line.from) != ray.side(line.to)
 }
 
 proof fn touches_if_in_the_way(wall: Wall, ray: Segment) {
@@ -45,69 +45,118 @@ pub spec fn meets(line: Segment, corner: Point) -> Bool {
   line.from == corner or line.to == corner or is_joint(line, corner)
 }
 
-// Walls that share a corner cost a ray as much as one of them, even if rounding has moved the
-// corner from `meant`, which is on the ray, by up to 0.1 mm on each axis.
-pub proof fn a_corner_is_one_crossing(walls: [Wall], ray: Segment, corner: Point, meant: Point) {
-  require every wall in walls { meets(wall.line, corner) }
-  require ray.offset(meant) == 0,
-    (corner.x - meant.x).abs() <= 100,
-    (corner.y - meant.y).abs() <= 100
+// The corner is within 0.1 mm, on each axis, of the point that's `share / whole` of the way along.
+pub spec fn is_near(corner: Point, ray: Segment, share: Int, whole: Int) -> Bool {
+  whole > 0
+    and ((corner.x - ray.from.x) * whole - (ray.to.x - ray.from.x) * share).abs() <= 100 * whole
+    and ((corner.y - ray.from.y) * whole - (ray.to.y - ray.from.y) * share).abs() <= 100 * whole
+}
+
+// Walls that were meant to meet at one point of a ray cost it as much as one of them, even if
+// rounding has given each a corner of its own. That's the greatest loss among those that the ray
+// doesn't start on, end on or run along.
+pub proof fn a_corner_is_one_crossing(
+  walls: [Wall],
+  corners: [Point],
+  ray: Segment,
+  share: Int,
+  whole: Int,
+) {
+  require corners.size == walls.size
+  require every i, wall in walls {
+    meets(wall.line, corners[i]) and is_near(corners[i], ray, share, whole)
+  }
 
   spec loss = loss_along(ray, walls)
   claim loss == 0 or any wall in walls { wall.loss == loss }
   claim every wall in walls {
-    if wall.line.separates(ray.from, ray.to) { wall.loss <= loss }
+    is_along = ray.side(wall.line.from) == :on and ray.side(wall.line.to) == :on
+    if wall.line.separates(ray.from, ray.to) and not is_along { wall.loss <= loss }
   }
 
-  rounding_stays_on(ray, corner, meant)
-  spec at = place(ray, corner).position
-  prove every wall in walls {
-    if wall.line.separates(ray.from, ray.to) { blocks(wall, ray, at, wall.loss) }
+  spec at = ray.extent() * share
+  prove every i in 0..walls.size {
+    if walls[i].touch(ray) is some(touch) {
+      touch.start * whole <= at <= touch.end * whole and touch.loss == walls[i].loss
+    }
   } by {
-    blocks_its_corner(wall, ray, corner)
+    touches_its_corner(walls[i], corners[i], ray, share, whole)
   }
 
+  prove every i in 0..walls.size {
+    ray.side(walls[i].line.from) == :on
+      or ray.side(walls[i].line.from) != ray.side(walls[i].line.to)
+  } by {
+    near_is_on(corners[i], ray, share, whole)
+    if is_joint(walls[i].line, corners[i]) { joint_is_between(walls[i].line, corners[i], ray) }
+  }
+
+  only_walls_in_the_way_count(walls, ray)
   spec touches = walls.filter_map(wall => wall.touch(ray))
-  prove every touch in touches { touch.start <= at < touch.end }
-  prove crossings.all_overlap(touches)
+  prove every touch in touches { touch.start * whole <= at <= touch.end * whole }
+  if walls.size > 0 { common_point_meets(touches, at, whole) }
+  prove crossings.all_meet(touches)
 }
 
-proof fn rounding_stays_on(ray: Segment, corner: Point, meant: Point) {
-  require ray.offset(meant) == 0,
-    (corner.x - meant.x).abs() <= 100,
-    (corner.y - meant.y).abs() <= 100
+proof fn common_point_meets(touches: [Touch], at: Int, whole: Int) {
+  require whole > 0, every touch in touches { touch.start * whole <= at <= touch.end * whole }
+  claim crossings.all_meet(touches)
+}
+
+proof fn small_cross_product(x: Int, y: Int, dx: Int, dy: Int, limit: Int) {
+  require dx.abs() <= limit, dy.abs() <= limit
+  claim (x * dy - y * dx).abs() <= limit * (x.abs() + y.abs())
+
+  prove (x * dy).abs() <= limit * x.abs()
+  prove (y * dx).abs() <= limit * y.abs()
+}
+
+proof fn near_line(line: Segment, corner: Point, ray: Segment, share: Int, whole: Int) {
+  require is_near(corner, ray, share, whole)
+
+  spec meant = line.offset(ray.from) * (whole - share) + line.offset(ray.to) * share
+  claim -line.margin() * whole <= line.offset(corner) * whole - meant <= line.margin() * whole
+
+  spec dx = (corner.x - ray.from.x) * whole - (ray.to.x - ray.from.x) * share
+  spec dy = (corner.y - ray.from.y) * whole - (ray.to.y - ray.from.y) * share
+  small_cross_product(line.to.x - line.from.x, line.to.y - line.from.y, dx, dy, 100 * whole)
+  prove line.offset(corner) * whole
+      - line.offset(ray.from) * (whole - share)
+      - line.offset(ray.to) * share
+    == (line.to.x - line.from.x) * dy - (line.to.y - line.from.y) * dx
+}
+
+proof fn near_is_on(corner: Point, ray: Segment, share: Int, whole: Int) {
+  require is_near(corner, ray, share, whole)
   claim ray.side(corner) == :on
+
+  near_line(ray, corner, ray, share, whole)
+  prove ray.offset(ray.from) == 0 and ray.offset(ray.to) == 0
 }
 
-proof fn blocks_its_corner(wall: Wall, ray: Segment, corner: Point) {
-  require meets(wall.line, corner), ray.side(corner) == :on, wall.line.separates(ray.from, ray.to)
-  claim blocks(wall, ray, place(ray, corner).position, wall.loss)
+proof fn touches_its_corner(wall: Wall, corner: Point, ray: Segment, share: Int, whole: Int) {
+  require meets(wall.line, corner), is_near(corner, ray, share, whole)
+  claim if wall.touch(ray) is some(touch) {
+    touch.start * whole <= ray.extent() * share <= touch.end * whole
+  }
 
-  spec from = place(ray, wall.line.from)
-  spec middle = place(ray, corner)
-  spec to = place(ray, wall.line.to)
-  blocks_what_it_spans(wall, ray, middle.position, wall.loss)
-  separating_wall_is_not_parallel(wall.line, ray)
-  if is_joint(wall.line, corner) { joint_is_between(wall.line, corner, ray) }
-  if from.offset < to.offset {
-    spans_its_places(from, middle, to, ray.margin())
-  } else {
-    spans_its_places(to, middle, from, ray.margin())
+  near_line(wall.line, corner, ray, share, whole)
+  touch_is_its_stretch(wall, ray)
+  prove wall.line.offset(corner) == 0
+  if wall.touch(ray) is some(touch) {
+    stretch_has_point(touch, measures(wall.line, ray), ray.extent(), share, whole)
   }
 }
 
-proof fn spans_its_places(right: Place, middle: Place, left: Place, margin: Int) {
-  require right.offset < left.offset, -margin <= middle.offset <= margin
-  require middle == right or middle == left or is_between(right, middle, left)
-  claim spans(right, left, margin, middle.position)
+proof fn stretch_has_point(touch: Touch, line: Measures, extent: Int, share: Int, whole: Int) {
+  require is_stretch(touch, line, extent), extent >= 0, whole > 0, line.before + line.after > 0
+  require (line.before * (whole - share) - line.after * share).abs() <= line.margin * whole
+  claim touch.start * whole <= extent * share <= touch.end * whole
 
-  equal_fractions(
-    0,
-    1,
-    (middle.offset - right.offset) * (left.position - right.position),
-    left.offset - right.offset,
-    middle.position - right.position,
-  )
-  positions_are_in_order(right, left, max(right.offset, -margin), middle.offset)
-  positions_are_in_order(right, left, middle.offset, min(left.offset, margin))
+  spec across = line.before + line.after
+  mul_monotonic((line.before - line.margin) * whole, across * share, extent)
+  mul_monotonic(across * share, (line.before + line.margin) * whole, extent)
+  mul_monotonic(touch.start * across, (line.before - line.margin) * extent, whole)
+  mul_monotonic((line.before + line.margin) * extent, touch.end * across, whole)
+  prove touch.start * whole * across <= extent * share * across <= touch.end * whole * across
 }

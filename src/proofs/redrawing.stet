@@ -1,44 +1,34 @@
 part of walls
 
-spec fn exact_position(right: Place, left: Place, offset: Int) -> Int {
-  if left.offset <= right.offset { return right.position }
-  shift = (offset - right.offset) * (left.position - right.position)
-  right.position + rounded_down(shift, left.offset - right.offset)
-}
-
-spec fn rounded_down(numerator: Int, denominator: Int) -> Int {
-  claim if denominator > 0 {
-    result * denominator <= numerator < (result + 1) * denominator
-  }
-
-  if denominator > 0 { numerator.floor_div(denominator) } else { 0 }
-}
-
-pub spec fn blocks(wall: Wall, ray: Segment, at: Int, loss: Int) -> Bool {
-  wall.touch(ray) is some(touch) and touch.start <= at < touch.end and touch.loss == loss
-}
-
-spec fn blocks_no_more(a: [Wall], b: [Wall], ray: Segment) -> Bool {
+spec fn touches_no_more(a: [Wall], b: [Wall], ray: Segment) -> Bool {
   every wall in a {
-    if wall.touch(ray) is some(touch) {
-      every at in touch.start..touch.end {
-        any other in b { blocks(other, ray, at, touch.loss) }
-      }
-    }
+    wall.touch(ray) is none or any other in b { other.touch(ray) == wall.touch(ray) }
   }
 }
 
 proof fn touches_are_within(a: [Wall], b: [Wall], ray: Segment) {
-  require blocks_no_more(a, b, ray)
+  require touches_no_more(a, b, ray)
   claim crossings.is_within(
     a.filter_map(wall => wall.touch(ray)),
     b.filter_map(wall => wall.touch(ray)),
     Int.max_value(),
   )
+
+  prove every wall in a { wall.touch(ray) returns _ } by { touches_if_in_the_way(wall, ray) }
+  prove every wall in b { wall.touch(ray) returns _ } by { touches_if_in_the_way(wall, ray) }
+
+  spec theirs = b.filter_map(wall => wall.touch(ray))
+  prove every wall in b {
+    if wall.touch(ray) is some(touch) { theirs.has(touch) }
+  }
+
+  prove every touch in a.filter_map(wall => wall.touch(ray)) {
+    any wall in a { wall.touch(ray) == touch }
+  }
 }
 
-proof fn same_blocks_same_loss(a: [Wall], b: [Wall], ray: Segment) {
-  require blocks_no_more(a, b, ray), blocks_no_more(b, a, ray)
+proof fn same_touches_same_loss(a: [Wall], b: [Wall], ray: Segment) {
+  require touches_no_more(a, b, ray), touches_no_more(b, a, ray)
   claim loss_along(ray, a) == loss_along(ray, b)
 
   touches_are_within(a, b, ray)
@@ -54,7 +44,7 @@ pub proof fn order_is_ignored(a: [Wall], b: [Wall], ray: Segment) {
   require every wall in a { b.has(wall) }, every wall in b { a.has(wall) }
   claim loss_along(ray, a) == loss_along(ray, b)
 
-  same_blocks_same_loss(a, b, ray)
+  same_touches_same_loss(a, b, ray)
 }
 
 // The joint is exactly on the line, between its ends.
@@ -73,35 +63,14 @@ spec fn is_share(piece: Segment, line: Segment, share: Int, whole: Int) -> Bool 
     and (piece.to.y - piece.from.y) * whole == (line.to.y - line.from.y) * share
 }
 
-spec fn extent(line: Segment) -> Int {
-  (line.to.x - line.from.x).abs() + (line.to.y - line.from.y).abs()
-}
-
 proof fn joint_makes_shares(line: Segment, joint: Point) {
   require is_joint(line, joint)
 
   spec first = Segment { from: line.from, to: joint }
   spec second = Segment { from: joint, to: line.to }
-  claim extent(first) + extent(second) == extent(line)
-  claim is_share(first, line, extent(first), extent(line))
-  claim is_share(second, line, extent(second), extent(line))
-}
-
-proof fn piece_has_the_same_sides(piece: Segment, line: Segment, point: Point) {
-  require is_share(piece, line, extent(piece), extent(line)), line.offset(piece.from) == 0
-  claim piece.side(point) == line.side(point)
-
-  prove piece.offset(point) * extent(line) == line.offset(point) * extent(piece)
-  prove piece.margin() * extent(line) == line.margin() * extent(piece)
-
-  scaled_order(
-    piece.offset(point),
-    piece.margin(),
-    line.offset(point),
-    line.margin(),
-    extent(line),
-    extent(piece),
-  )
+  claim first.extent() + second.extent() == line.extent()
+  claim is_share(first, line, first.extent(), line.extent())
+  claim is_share(second, line, second.extent(), line.extent())
 }
 
 proof fn scaled_order(a: Int, b: Int, c: Int, d: Int, m: Int, n: Int) {
@@ -109,161 +78,208 @@ proof fn scaled_order(a: Int, b: Int, c: Int, d: Int, m: Int, n: Int) {
   claim (a > b) == (c > d) and (a < -b) == (c < -d)
 }
 
-proof fn separating_wall_is_not_parallel(line: Segment, ray: Segment) {
-  require line.separates(ray.from, ray.to)
-  claim ray.offset(line.from) != ray.offset(line.to)
+proof fn piece_is_to_scale(piece: Segment, line: Segment, point: Point) {
+  require is_share(piece, line, piece.extent(), line.extent()), line.offset(piece.from) == 0
+  claim piece.offset(point) * line.extent() == line.offset(point) * piece.extent()
+  claim piece.margin() * line.extent() == line.margin() * piece.extent()
+  claim piece.side(point) == line.side(point)
 
-  prove ray.offset(line.to) - ray.offset(line.from) == line.offset(ray.from) - line.offset(ray.to)
+  prove piece.offset(point) * line.extent() == line.offset(point) * piece.extent()
+  prove piece.margin() * line.extent() == line.margin() * piece.extent()
+
+  scaled_order(
+    piece.offset(point),
+    piece.margin(),
+    line.offset(point),
+    line.margin(),
+    line.extent(),
+    piece.extent(),
+  )
 }
 
-// `middle` is on the straight line from `right` to `left`.
-spec fn is_between(right: Place, middle: Place, left: Place) -> Bool {
-  right.offset < middle.offset < left.offset
-    and (middle.position - right.position) * (left.offset - right.offset)
-      == (middle.offset - right.offset) * (left.position - right.position)
+// How far a ray's ends are from a line, and the line's margin. All three grow with its length.
+spec data Measures { before: Int, after: Int, margin: Int }
+
+spec fn measures(line: Segment, ray: Segment) -> Measures {
+  Measures {
+    before: line.offset(ray.from).abs(),
+    after: line.offset(ray.to).abs(),
+    margin: line.margin(),
+  }
+}
+
+// The touch is the stretch of the ray that's within the margin, rounded outward.
+spec fn is_stretch(touch: Touch, line: Measures, extent: Int) -> Bool {
+  across = line.before + line.after
+  touch.start * across <= (line.before - line.margin) * extent < (touch.start + 1) * across
+    and (touch.end - 1) * across < (line.before + line.margin) * extent <= touch.end * across
+}
+
+proof fn touch_is_its_stretch(wall: Wall, ray: Segment) {
+  claim if wall.touch(ray) is some(touch) {
+    is_stretch(touch, measures(wall.line, ray), ray.extent())
+  }
+}
+
+proof fn scale_keeps_size(a: Int, b: Int, m: Int, n: Int) {
+  require m > 0, n > 0, a * m == b * n
+  claim a.abs() * m == b.abs() * n
+}
+
+proof fn scale_keeps_order(k: Int, a: Int, b: Int, c: Int, d: Int, m: Int, n: Int) {
+  require m > 0, n > 0, a * m == c * n, b * m == d * n
+  claim (k * a <= b) == (k * c <= d) and (k * a < b) == (k * c < d)
+
+  prove (b - k * a) * m == (d - k * c) * n
+
+  scaled_order(b - k * a, 0, d - k * c, 0, m, n)
+}
+
+proof fn stretch_ignores_scale(
+  a: Touch,
+  b: Touch,
+  small: Measures,
+  large: Measures,
+  extent: Int,
+  m: Int,
+  n: Int,
+) {
+  require m > 0, n > 0, small.before + small.after > 0, large.before + large.after > 0
+  require small.before * m == large.before * n,
+    small.after * m == large.after * n,
+    small.margin * m == large.margin * n
+  require is_stretch(a, small, extent)
+  require is_stretch(b, large, extent)
+  claim a.start == b.start and a.end == b.end
+
+  spec p = small.before + small.after
+  spec q = large.before + large.after
+  scale_keeps_order(
+    a.start,
+    p,
+    (small.before - small.margin) * extent,
+    q,
+    (large.before - large.margin) * extent,
+    m,
+    n,
+  )
+  scale_keeps_order(
+    a.start + 1,
+    p,
+    (small.before - small.margin) * extent,
+    q,
+    (large.before - large.margin) * extent,
+    m,
+    n,
+  )
+  scale_keeps_order(
+    a.end - 1,
+    p,
+    (small.before + small.margin) * extent,
+    q,
+    (large.before + large.margin) * extent,
+    m,
+    n,
+  )
+  scale_keeps_order(
+    a.end,
+    p,
+    (small.before + small.margin) * extent,
+    q,
+    (large.before + large.margin) * extent,
+    m,
+    n,
+  )
+}
+
+proof fn piece_has_the_same_stretch(piece: Wall, wall: Wall, ray: Segment) {
+  require is_share(piece.line, wall.line, piece.line.extent(), wall.line.extent())
+  require wall.line.offset(piece.line.from) == 0
+  claim piece.line.separates(ray.from, ray.to) == wall.line.separates(ray.from, ray.to)
+  claim if piece.touch(ray) is some(a) and wall.touch(ray) is some(b) {
+    a.start == b.start and a.end == b.end
+  }
+
+  piece_is_to_scale(piece.line, wall.line, ray.from)
+  piece_is_to_scale(piece.line, wall.line, ray.to)
+  touch_is_its_stretch(piece, ray)
+  touch_is_its_stretch(wall, ray)
+  if piece.touch(ray) is some(a) and wall.touch(ray) is some(b) {
+    spec m = wall.line.extent()
+    spec n = piece.line.extent()
+    scale_keeps_size(piece.line.offset(ray.from), wall.line.offset(ray.from), m, n)
+    scale_keeps_size(piece.line.offset(ray.to), wall.line.offset(ray.to), m, n)
+    stretch_ignores_scale(
+      a,
+      b,
+      measures(piece.line, ray),
+      measures(wall.line, ray),
+      ray.extent(),
+      m,
+      n,
+    )
+  }
 }
 
 proof fn joint_is_between(line: Segment, joint: Point, ray: Segment) {
-  require is_joint(line, joint), line.separates(ray.from, ray.to)
+  require is_joint(line, joint)
 
-  spec from = place(ray, line.from)
-  spec middle = place(ray, joint)
-  spec to = place(ray, line.to)
-  claim is_between(from, middle, to) or is_between(to, middle, from)
+  spec from = ray.offset(line.from)
+  spec to = ray.offset(line.to)
+  claim min(from, to) <= ray.offset(joint) <= max(from, to)
 
-  spec share = extent(Segment { from: line.from, to: joint })
   joint_makes_shares(line, joint)
-  separating_wall_is_not_parallel(line, ray)
-  prove (middle.position - from.position) * extent(line) == (to.position - from.position) * share
-  prove (middle.offset - from.offset) * extent(line) == (to.offset - from.offset) * share
-  share_is_between(from, middle, to, share, extent(line))
-}
-
-proof fn share_is_between(from: Place, middle: Place, to: Place, share: Int, whole: Int) {
-  require 0 < share < whole, from.offset != to.offset
-  require (middle.position - from.position) * whole == (to.position - from.position) * share
-  require (middle.offset - from.offset) * whole == (to.offset - from.offset) * share
-  claim is_between(from, middle, to) or is_between(to, middle, from)
-}
-
-proof fn equal_fractions(a: Int, b: Int, c: Int, d: Int, shift: Int) {
-  require b > 0, d > 0, (a + shift * b) * d == c * b
-  claim rounded_down(a, b) + shift == rounded_down(c, d)
-
-  spec quotient = rounded_down(a, b) + shift
-  prove quotient * b <= a + shift * b < (quotient + 1) * b
-  mul_monotonic(quotient * b, a + shift * b, d)
-  mul_monotonic(a + shift * b + 1, (quotient + 1) * b, d)
-  prove quotient * d * b <= c * b < (quotient + 1) * d * b
-  prove quotient * d <= c < (quotient + 1) * d
-}
-
-proof fn pieces_have_the_same_positions(right: Place, middle: Place, left: Place, offset: Int) {
-  require is_between(right, middle, left)
-  claim exact_position(right, middle, offset) == exact_position(right, left, offset)
-  claim exact_position(middle, left, offset) == exact_position(right, left, offset)
-
-  spec shift = (offset - right.offset) * (left.position - right.position)
-  spec width = left.offset - right.offset
-  equal_fractions(
-    (offset - right.offset) * (middle.position - right.position),
-    middle.offset - right.offset,
-    shift,
-    width,
-    0,
-  )
-  equal_fractions(
-    (offset - middle.offset) * (left.position - middle.position),
-    left.offset - middle.offset,
-    shift,
-    width,
-    middle.position - right.position,
+  prove (ray.offset(joint) - from) * line.extent()
+    == (to - from) * Segment { from: line.from, to: joint }.extent()
+  share_is_smaller(
+    ray.offset(joint) - from,
+    to - from,
+    Segment { from: line.from, to: joint }.extent(),
+    line.extent(),
   )
 }
 
-proof fn positions_are_in_order(right: Place, left: Place, low: Int, high: Int) {
-  require right.offset < left.offset, low <= high
-  claim if right.position <= left.position {
-    exact_position(right, left, low) <= exact_position(right, left, high)
-  } else {
-    exact_position(right, left, low) >= exact_position(right, left, high)
-  }
+proof fn share_is_smaller(a: Int, b: Int, share: Int, whole: Int) {
+  require 0 < share < whole, a * whole == b * share
+  claim min(0, b) <= a <= max(0, b)
 }
 
-// Whether the part of the line from `right` to `left` that's inside the beam covers a position.
-spec fn spans(right: Place, left: Place, margin: Int, at: Int) -> Bool {
-  enters = exact_position(right, left, max(right.offset, -margin))
-  leaves = exact_position(right, left, min(left.offset, margin))
-  right.offset <= margin
-    and left.offset >= -margin
-    and min(enters, leaves) <= at < max(enters, leaves) + 2 * tolerance
+// The pieces add no touch of their own, and one of them has the whole's.
+spec fn are_shared(whole: Touch?, first: Touch?, second: Touch?) -> Bool {
+  (first is none or first == whole)
+    and (second is none or second == whole)
+    and (whole == first or whole == second)
 }
 
-proof fn pieces_span_the_whole(right: Place, middle: Place, left: Place, margin: Int, at: Int) {
-  require is_between(right, middle, left), margin >= 0
-  claim spans(right, left, margin, at)
-    == (spans(right, middle, margin, at) or spans(middle, left, margin, at))
-
-  spec low = max(right.offset, -margin)
-  spec high = min(left.offset, margin)
-  pieces_have_the_same_positions(right, middle, left, low)
-  pieces_have_the_same_positions(right, middle, left, middle.offset)
-  pieces_have_the_same_positions(right, middle, left, high)
-  if low <= middle.offset <= high {
-    positions_are_in_order(right, left, low, middle.offset)
-    positions_are_in_order(right, left, middle.offset, high)
-  }
-}
-
-proof fn blocks_what_it_spans(wall: Wall, ray: Segment, at: Int, loss: Int) {
-  spec from = place(ray, wall.line.from)
-  spec to = place(ray, wall.line.to)
-  claim blocks(wall, ray, at, loss)
-    == (loss == wall.loss
-      and wall.line.separates(ray.from, ray.to)
-      and if from.offset < to.offset {
-        spans(from, to, ray.margin(), at)
-      } else {
-        spans(to, from, ray.margin(), at)
-      })
-}
-
-proof fn pieces_block_as_the_whole(wall: Wall, joint: Point, ray: Segment, at: Int, loss: Int) {
+proof fn pieces_touch_as_the_whole(
+  wall: Wall,
+  first: Wall,
+  second: Wall,
+  joint: Point,
+  ray: Segment,
+) {
   require is_joint(wall.line, joint)
-
-  spec first = Wall { ..wall, line: Segment { from: wall.line.from, to: joint } }
-  spec second = Wall { ..wall, line: Segment { from: joint, to: wall.line.to } }
-  claim blocks(wall, ray, at, loss)
-    == (blocks(first, ray, at, loss) or blocks(second, ray, at, loss))
+  require first == Wall { ..wall, line: Segment { from: wall.line.from, to: joint } }
+  require second == Wall { ..wall, line: Segment { from: joint, to: wall.line.to } }
+  claim are_shared(wall.touch(ray), first.touch(ray), second.touch(ray))
 
   joint_makes_shares(wall.line, joint)
-  piece_has_the_same_sides(first.line, wall.line, ray.from)
-  piece_has_the_same_sides(first.line, wall.line, ray.to)
-  piece_has_the_same_sides(second.line, wall.line, ray.from)
-  piece_has_the_same_sides(second.line, wall.line, ray.to)
-  blocks_what_it_spans(wall, ray, at, loss)
-  blocks_what_it_spans(first, ray, at, loss)
-  blocks_what_it_spans(second, ray, at, loss)
-  if wall.line.separates(ray.from, ray.to) {
-    spec from = place(ray, wall.line.from)
-    spec middle = place(ray, joint)
-    spec to = place(ray, wall.line.to)
-    joint_is_between(wall.line, joint, ray)
-    if from.offset < to.offset {
-      pieces_span_the_whole(from, middle, to, ray.margin(), at)
-    } else {
-      pieces_span_the_whole(to, middle, from, ray.margin(), at)
-    }
-  }
+  joint_is_between(wall.line, joint, ray)
+  piece_has_the_same_stretch(first, wall, ray)
+  piece_has_the_same_stretch(second, wall, ray)
+  touches_if_in_the_way(wall, ray)
+  touches_if_in_the_way(first, ray)
+  touches_if_in_the_way(second, ray)
 }
 
-proof fn direction_is_ignored(wall: Wall, ray: Segment) {
-  spec back = Segment { from: wall.line.to, to: wall.line.from }
-  claim Wall { ..wall, line: back }.touch(ray) == wall.touch(ray)
+proof fn direction_is_ignored(wall: Wall, other: Wall, ray: Segment) {
+  require is_drawn(wall, other.line.from, other.line.to, other.loss)
+  claim wall.touch(ray) == other.touch(ray)
 
-  prove back.offset(ray.from) == -wall.line.offset(ray.from)
-  prove back.offset(ray.to) == -wall.line.offset(ray.to)
-  if wall.line.separates(ray.from, ray.to) { separating_wall_is_not_parallel(wall.line, ray) }
+  if wall.line != other.line {
+    prove wall.line.offset(ray.from) == -other.line.offset(ray.from)
+    prove wall.line.offset(ray.to) == -other.line.offset(ray.to)
+  }
 }
 
 // The wall runs between these points, in either direction.
@@ -291,29 +307,26 @@ pub proof fn cutting_is_ignored(before: [Wall], after: [Wall], cut: Cut, ray: Se
   require is_redrawn(before, after, cut)
   claim loss_along(ray, before) == loss_along(ray, after)
 
-  direction_is_ignored(cut.first, ray)
-  direction_is_ignored(cut.second, ray)
-  prove every at: Int {
-    blocks(cut.whole, ray, at, cut.whole.loss)
-      == (blocks(cut.first, ray, at, cut.whole.loss) or blocks(cut.second, ray, at, cut.whole.loss))
-  } by {
-    pieces_block_as_the_whole(cut.whole, cut.joint, ray, at, cut.whole.loss)
-  }
-
+  spec first = Wall { ..cut.whole, line: Segment { from: cut.whole.line.from, to: cut.joint } }
+  spec second = Wall { ..cut.whole, line: Segment { from: cut.joint, to: cut.whole.line.to } }
+  direction_is_ignored(cut.first, first, ray)
+  direction_is_ignored(cut.second, second, ray)
+  pieces_touch_as_the_whole(cut.whole, first, second, cut.joint, ray)
+  prove cut.whole.touch(ray) returns _
+  prove first.touch(ray) returns _ and second.touch(ray) returns _
+  prove cut.first.touch(ray) returns _ and cut.second.touch(ray) returns _
+  prove cut.first.touch(ray) == first.touch(ray)
+  prove cut.second.touch(ray) == second.touch(ray)
+  prove are_shared(cut.whole.touch(ray), first.touch(ray), second.touch(ray))
   pieces_stand_in(before, after, cut, ray)
-  same_blocks_same_loss(before, after, ray)
+  same_touches_same_loss(before, after, ray)
 }
 
 proof fn pieces_stand_in(before: [Wall], after: [Wall], cut: Cut, ray: Segment) {
   require before.has(cut.whole), after.has(cut.first), after.has(cut.second)
   require every wall in before { wall == cut.whole or after.has(wall) }
   require every wall in after { wall == cut.first or wall == cut.second or before.has(wall) }
-  require cut.first.loss == cut.whole.loss, cut.second.loss == cut.whole.loss
-  require every at: Int {
-    blocks(cut.whole, ray, at, cut.whole.loss)
-      == (blocks(cut.first, ray, at, cut.whole.loss) or blocks(cut.second, ray, at, cut.whole.loss))
-  }
-
-  claim blocks_no_more(before, after, ray)
-  claim blocks_no_more(after, before, ray)
+  require are_shared(cut.whole.touch(ray), cut.first.touch(ray), cut.second.touch(ray))
+  claim touches_no_more(before, after, ray)
+  claim touches_no_more(after, before, ray)
 }
