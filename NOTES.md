@@ -4,9 +4,9 @@
 - **How much rounding error should be forgiven?** SPEC.md gives no figure. The program forgives
   0.1 mm on each axis, which covers coordinates written with four decimals or more. In a plan that's
   rounded to the millimeter, walls that were meant to meet on a slant may count as apart.
-- **Is a joint that was rounded off a slanted wall still "the same wall"?** It bends the wall, so no
-  program can promise the same map for every such plan. Here the bend only matters to a ray that's
-  right at the edge of the 0.1 mm.
+- **Is a joint that was rounded off a slanted wall still "the same wall"?** It bends the wall, and a
+  tolerance has to end somewhere. So the bend can still matter to a ray, a transmitter or a spot
+  that's almost exactly 0.1 mm from that wall or from one of its corners.
 
 ## Rules that must always hold
 1. Redrawing a wall as two joined pieces never changes the map.
@@ -16,3 +16,15 @@
 5. Each spot compares its strongest transmitter with the others on that channel plus the noise, and
    those are added as linear powers, never as decibels.
 6. A plan with a mistake in it gets a message and no map.
+
+## Other rules
+- If several transmitters tie for strongest, the spot shows the worst of their ratios.
+- Channels are whole numbers from 0 up, and only equal numbers interfere. Neighbors don't overlap.
+- Numbers are rounded to six decimals as they're read, and ratios to two as they're printed.
+- So that the arithmetic is exact, a coordinate or a step is at most 1,000,000 m either way, and a
+  power or a loss at most 10,000 dB. A loss can't be negative, and a step is at least a micrometer.
+- The grid includes its far edge only if a step lands on it. Walls and transmitters may be outside it.
+- A wall's loss is the same at any angle. Walls that a ray meets within about 0.2 mm of each other are
+  one crossing, and that distance is greater at a shallow angle.
+- A wall with no length is accepted, and blocks nothing.
+- Only a plan's first mistake is reported.
