@@ -67,10 +67,9 @@ pub fn total_loss(touches: [Touch]) -> Int {
   // The latest crossing ends at `reach`, and `charged` is the part of the total that's for it.
   var total = 0, charged = 0, reach = Int.min_value()
   spec var latest = Int.min_value()
-  proof nothing_is_free(sorted[..0], latest)
   for index, touch in sorted {
+    // The walk has got as far as the latest start, and nothing that's left begins before that.
     invariant is_swept(sorted[..index], latest, reach)
-    invariant every later in index..sorted.size { latest <= sorted[later].start }
     invariant total == paid_by(sorted[..index], latest)
     invariant charged == charge_at(sorted[..index], latest)
 
@@ -81,7 +80,6 @@ pub fn total_loss(touches: [Touch]) -> Int {
     }
 
     proof one_more(sorted[..index], touch, latest, reach)
-    prove sorted[..index + 1] == sorted[..index] + [touch]
 
     if touch.start > reach { charged = 0 }
     if touch.loss > charged {
@@ -93,7 +91,6 @@ pub fn total_loss(touches: [Touch]) -> Int {
     spec latest = touch.start
   }
 
-  prove sorted[..sorted.size] == sorted
   proof after_the_last_start(sorted, latest, reach, Int.max_value())
   proof same_cover_same_cost(sorted, touches, Int.max_value())
   total

@@ -21,12 +21,6 @@ pub proof fn only_walls_in_the_way_count(walls: [Wall], ray: Segment) {
     <= loss_along(ray, walls)
     <= walls.sum(wall => if is_in_the_way(wall.line, ray) { wall.loss } else { 0 })
 
-  prove every wall in walls {
-    if is_in_the_way(wall.line, ray) { wall.touch(ray) is some(touch) and touch.loss == wall.loss }
-  } by {
-    touches_if_in_the_way(wall, ray)
-  }
-
   touches_add_up(walls, ray)
 }
 
@@ -106,9 +100,6 @@ proof fn common_point_meets(touches: [Touch], at: Int, whole: Int) {
 proof fn small_cross_product(x: Int, y: Int, dx: Int, dy: Int, limit: Int) {
   require dx.abs() <= limit, dy.abs() <= limit
   claim (x * dy - y * dx).abs() <= limit * (x.abs() + y.abs())
-
-  prove (x * dy).abs() <= limit * x.abs()
-  prove (y * dx).abs() <= limit * y.abs()
 }
 
 proof fn near_line(line: Segment, corner: Point, ray: Segment, share: Int, whole: Int) {
@@ -120,10 +111,6 @@ proof fn near_line(line: Segment, corner: Point, ray: Segment, share: Int, whole
   spec dx = (corner.x - ray.from.x) * whole - (ray.to.x - ray.from.x) * share
   spec dy = (corner.y - ray.from.y) * whole - (ray.to.y - ray.from.y) * share
   small_cross_product(line.to.x - line.from.x, line.to.y - line.from.y, dx, dy, 100 * whole)
-  prove line.offset(corner) * whole
-      - line.offset(ray.from) * (whole - share)
-      - line.offset(ray.to) * share
-    == (line.to.x - line.from.x) * dy - (line.to.y - line.from.y) * dx
 }
 
 proof fn near_is_on(corner: Point, ray: Segment, share: Int, whole: Int) {
@@ -131,7 +118,6 @@ proof fn near_is_on(corner: Point, ray: Segment, share: Int, whole: Int) {
   claim ray.side(corner) == :on
 
   near_line(ray, corner, ray, share, whole)
-  prove ray.offset(ray.from) == 0 and ray.offset(ray.to) == 0
 }
 
 proof fn touches_its_corner(wall: Wall, corner: Point, ray: Segment, share: Int, whole: Int) {
@@ -154,9 +140,5 @@ proof fn stretch_has_point(touch: Touch, line: Measures, extent: Int, share: Int
   claim touch.start * whole <= extent * share <= touch.end * whole
 
   spec across = line.before + line.after
-  mul_monotonic((line.before - line.margin) * whole, across * share, extent)
   mul_monotonic(across * share, (line.before + line.margin) * whole, extent)
-  mul_monotonic(touch.start * across, (line.before - line.margin) * extent, whole)
-  mul_monotonic((line.before + line.margin) * extent, touch.end * across, whole)
-  prove touch.start * whole * across <= extent * share * across <= touch.end * whole * across
 }

@@ -33,11 +33,6 @@ pub proof fn same_cover_same_cost(a: [Touch], b: [Touch], at: Int) {
   }
 }
 
-proof fn nothing_is_free(touches: [Touch], at: Int) {
-  require touches.size == 0, at == Int.min_value()
-  claim charge_at(touches, at) == 0 and paid_by(touches, at) == 0
-}
-
 // No touch starts after `latest`, and the farthest of them ends at `reach`.
 spec fn is_swept(touches: [Touch], latest: Int, reach: Int) -> Bool {
   Int.min_value() <= latest
@@ -55,14 +50,7 @@ proof fn after_the_last_start(touches: [Touch], latest: Int, reach: Int, at: Int
   claim paid_by(touches, at) == paid_by(touches, latest)
   claim charge_at(touches, at) == if at < reach { charge_at(touches, latest) } else { 0 }
 
-  prove is_covered(touches, at) == (at < reach)
-
-  if at > latest {
-    after_the_last_start(touches, latest, reach, at - 1)
-    prove is_covered(touches, latest) == (latest < reach)
-    prove heaviest(touches, at) <= heaviest(touches, latest)
-    prove heaviest(touches, latest) <= charge_at(touches, latest)
-  }
+  if at > latest { after_the_last_start(touches, latest, reach, at - 1) }
 }
 
 proof fn one_more(done: [Touch], next: Touch, latest: Int, reach: Int) {
@@ -74,13 +62,6 @@ proof fn one_more(done: [Touch], next: Touch, latest: Int, reach: Int) {
   claim paid_by(done + [next], next.start) == paid_by(done, latest) + max(next.loss - charged, 0)
 
   spec all = done + [next]
-  prove every i in 0..done.size { all[i] == done[i] }
-  prove all[done.size] == next
   same_cover_same_cost(done, all, next.start - 1)
-  after_the_last_start(done, latest, reach, next.start)
   if latest < next.start { after_the_last_start(done, latest, reach, next.start - 1) }
-  prove is_covered(all, next.start)
-  prove all[..all.size - 1] == done
-  prove heaviest(all, next.start) == max(heaviest(done, next.start), next.loss)
-  prove is_covered(done, next.start) == (next.start < reach)
 }

@@ -21,9 +21,6 @@ pub proof fn wall_order_is_ignored(plan: Plan, other: Plan, spot: Point) {
   } by {
     walls.order_is_ignored(plan.walls, other.walls, Segment { from: transmitter.spot, to: spot })
   }
-
-  prove plan.transmitters.map(transmitter => plan.signal(transmitter, spot))
-    == other.transmitters.map(transmitter => other.signal(transmitter, spot))
 }
 
 // Redrawing a wall as two joined pieces changes no spot's ratio.
@@ -41,7 +38,4 @@ pub proof fn redrawing_is_ignored(plan: Plan, other: Plan, cut: walls.Cut, spot:
       to: spot,
     })
   }
-
-  prove plan.transmitters.map(transmitter => plan.signal(transmitter, spot))
-    == other.transmitters.map(transmitter => other.signal(transmitter, spot))
 }

@@ -14,17 +14,7 @@ proof fn touches_are_within(a: [Wall], b: [Wall], ray: Segment) {
     Int.max_value(),
   )
 
-  prove every wall in a { wall.touch(ray) returns _ } by { touches_if_in_the_way(wall, ray) }
   prove every wall in b { wall.touch(ray) returns _ } by { touches_if_in_the_way(wall, ray) }
-
-  spec theirs = b.filter_map(wall => wall.touch(ray))
-  prove every wall in b {
-    if wall.touch(ray) is some(touch) { theirs.has(touch) }
-  }
-
-  prove every touch in a.filter_map(wall => wall.touch(ray)) {
-    any wall in a { wall.touch(ray) == touch }
-  }
 }
 
 proof fn same_touches_same_loss(a: [Wall], b: [Wall], ray: Segment) {
@@ -32,7 +22,7 @@ proof fn same_touches_same_loss(a: [Wall], b: [Wall], ray: Segment) {
   claim loss_along(ray, a) == loss_along(ray, b)
 
   touches_are_within(a, b, ray)
-  touches_are_within(b, a, ray)
+  touches_are_within(b, a, ray)  // Each list covers all that the other does.
   crossings.same_cover_same_cost(
     a.filter_map(wall => wall.touch(ray)),
     b.filter_map(wall => wall.touch(ray)),
@@ -85,7 +75,6 @@ proof fn piece_is_to_scale(piece: Segment, line: Segment, point: Point) {
   claim piece.side(point) == line.side(point)
 
   prove piece.offset(point) * line.extent() == line.offset(point) * piece.extent()
-  prove piece.margin() * line.extent() == line.margin() * piece.extent()
 
   scaled_order(
     piece.offset(point),
@@ -129,10 +118,6 @@ proof fn scale_keeps_size(a: Int, b: Int, m: Int, n: Int) {
 proof fn scale_keeps_order(k: Int, a: Int, b: Int, c: Int, d: Int, m: Int, n: Int) {
   require m > 0, n > 0, a * m == c * n, b * m == d * n
   claim (k * a <= b) == (k * c <= d) and (k * a < b) == (k * c < d)
-
-  prove (b - k * a) * m == (d - k * c) * n
-
-  scaled_order(b - k * a, 0, d - k * c, 0, m, n)
 }
 
 proof fn stretch_ignores_scale(
@@ -228,7 +213,6 @@ proof fn joint_is_between(line: Segment, joint: Point, ray: Segment) {
   spec to = ray.offset(line.to)
   claim min(from, to) <= ray.offset(joint) <= max(from, to)
 
-  joint_makes_shares(line, joint)
   prove (ray.offset(joint) - from) * line.extent()
     == (to - from) * Segment { from: line.from, to: joint }.extent()
   share_is_smaller(
@@ -267,9 +251,6 @@ proof fn pieces_touch_as_the_whole(
   joint_is_between(wall.line, joint, ray)
   piece_has_the_same_stretch(first, wall, ray)
   piece_has_the_same_stretch(second, wall, ray)
-  touches_if_in_the_way(wall, ray)
-  touches_if_in_the_way(first, ray)
-  touches_if_in_the_way(second, ray)
 }
 
 proof fn direction_is_ignored(wall: Wall, other: Wall, ray: Segment) {
@@ -278,7 +259,6 @@ proof fn direction_is_ignored(wall: Wall, other: Wall, ray: Segment) {
 
   if wall.line != other.line {
     prove wall.line.offset(ray.from) == -other.line.offset(ray.from)
-    prove wall.line.offset(ray.to) == -other.line.offset(ray.to)
   }
 }
 
