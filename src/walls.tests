@@ -158,3 +158,77 @@ test "matches exact fractions, however the plan is turned, cut and ordered" (see
     expect loss_along(line, pieces) == model_loss(ray, strokes)
   }
 }
+
+// A lattice that's shifted, stretched and turned, so that its points are exact in micrometers but
+// not in four decimals. `east` is a twelfth of its step, which is from a meter to a kilometer.
+data Lattice { origin: Point, east: Point }
+
+fn random_lattice(edit rng: random.Rng) -> Lattice {
+  step = F64(10).pow(3.0 * rng.float())
+  angle = if rng.chance(0.2) { 0.0 } else { rng.float() * 7.0 }
+  Lattice {
+    origin: point(rng.float() * 1e4 - 5e3, rng.float() * 1e4 - 5e3),
+    east: point(step * angle.cos() / 12.0, step * angle.sin() / 12.0),
+  }
+}
+
+// The part of a stroke that's between two of its twelfths.
+fn Lattice.segment(self, stroke: Stroke, start: Int, end: Int) -> Segment {
+  Segment { from: @point_on(stroke, start), to: @point_on(stroke, end) }
+}
+
+fn Lattice.point_on(self, stroke: Stroke, twelfths: Int) -> Point {
+  x = 12 * stroke.x1 + twelfths * (stroke.x2 - stroke.x1)
+  y = 12 * stroke.y1 + twelfths * (stroke.y2 - stroke.y1)
+  Point { x: @origin.x + x * @east.x - y * @east.y, y: @origin.y + x * @east.y + y * @east.x }
+}
+
+// `off_by` moves each coordinate by just that many micrometers, in a direction of its own.
+type Rounding = four_decimals | off_by(Int)
+
+fn Rounding.coordinate(self, exact: Coordinate, edit rng: random.Rng) -> Coordinate {
+  match self {
+    :four_decimals => (exact + 50).floor_div(100) * 100
+    :off_by(error) => if rng.chance(0.5) { exact + error } else { exact - error }
+  }
+}
+
+fn Rounding.segment(self, exact: Segment, edit rng: random.Rng) -> Segment {
+  Segment {
+    from: Point { x: @coordinate(exact.from.x, edit rng), y: @coordinate(exact.from.y, edit rng) },
+    to: Point { x: @coordinate(exact.to.x, edit rng), y: @coordinate(exact.to.y, edit rng) },
+  }
+}
+
+test "matches exact fractions with four decimals, and with the whole 0.1 mm of error" (seed: u64) {
+  roundings: List<(Rounding, Rounding)> = [
+    (:four_decimals, :four_decimals),
+    (:off_by(50), :off_by(50)),  // This is the worst that four decimals can do.
+    (:off_by(0), :off_by(100)),
+    (:off_by(100), :off_by(0)),
+  ]
+  var rng = random.new(seed)
+  for round in 0..100 {
+    (of_ray, of_walls) = roundings[round % roundings.size]
+    lattice = random_lattice(edit rng)
+    ray = random_stroke(edit rng)
+    var strokes = List<Stroke>(), whole = List<Wall>(), pieces = List<Wall>()
+    for _ in 0..8 {
+      stroke = random_stroke(edit rng)
+      joint = rng.between(1, 11)
+      drawn = [(0, 12), (0, joint), (12, joint)].map(((start, end)) => Wall {
+        line: of_walls.segment(lattice.segment(stroke, start, end), edit rng),
+        loss: stroke.loss,
+      })
+
+      strokes.push(stroke)
+      whole.push(drawn[0])
+      pieces.extend(drawn[1..])
+    }
+
+    rng.shuffle(edit pieces)
+    line = of_ray.segment(lattice.segment(ray, 0, 12), edit rng)
+    expect loss_along(line, whole) == model_loss(ray, strokes)
+    expect loss_along(line, pieces) == model_loss(ray, strokes)
+  }
+}
