@@ -23,6 +23,7 @@
 - Numbers are rounded to six decimals as they're read, and ratios to two as they're printed.
 - So that the arithmetic is exact, a coordinate or a step is at most 1,000,000 m either way, and a
   power or a loss at most 10,000 dB. A loss can't be negative, and a step is at least a micrometer.
+  So that their losses can be added up, a plan has at most 900 million walls.
 - The grid includes its far edge only if a step lands on it. Walls and transmitters may be outside it.
 - A wall's loss is the same at any angle. Walls that a ray meets within about 0.2 mm of each other are
   one crossing, and that distance is greater at a shallow angle.

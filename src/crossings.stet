@@ -49,7 +49,15 @@ pub spec fn all_meet(touches: [Touch]) -> Bool {
   }
 }
 
+// The losses of more touches than this might add up to more than an Int can hold.
+pub const max_touches = 900_000_000
+
 pub fn total_loss(touches: [Touch]) -> Int {
+  require touches.size <= max_touches
+  claim never panics
+  claim terminates
+  claim result <= touches.size * decibels.max_level
+
   claim result == paid_by(touches, Int.max_value())
 
   // No touch is free, and none is paid for twice.
@@ -74,6 +82,7 @@ pub fn total_loss(touches: [Touch]) -> Int {
     invariant charged == charge_at(sorted[..index], latest)
 
     invariant 0 <= charged <= total <= sorted[..index].sum(done => done.loss)
+    invariant total <= index * decibels.max_level
     invariant every done in sorted[..index] { done.loss <= total }
     invariant if all_meet(sorted) {
       total == charged and (total == 0 or any done in sorted { done.loss == total })

@@ -3,7 +3,7 @@ import ./decibels { Level, Loss }
 import ./geometry { Coordinate, Point, Segment }
 import ./plans { Axis, Grid, Plan, Step, Transmitter }
 import ./radio { Channel, PathLoss }
-import ./walls { Wall }
+import ./walls { Wall, max_walls }
 
 pub data Mistake { message: Text }
 
@@ -18,6 +18,10 @@ table Keyword | word: Str         | operands: Str {
 
 // Meters and decibels are both kept in millionths. The range is tested before rounding.
 fn read_millionths(word: Str, what: Str, low: Int, high: Int) -> Int {
+  require -geometry.max_coordinate <= low <= high <= geometry.max_coordinate
+  claim never panics
+  claim if succeeds { low <= result <= high }
+
   number = word.to_float() else fail Mistake { message: "{what} must be a number, not '{word}'" }
   millionths = number * 1e6
   if not (F64(low) <= millionths <= F64(high)) {
@@ -25,7 +29,8 @@ fn read_millionths(word: Str, what: Str, low: Int, high: Int) -> Int {
     fail Mistake { message: "{what} must be from {range}, not {word}" }
   }
 
-  millionths.round().to_int(low, high) else panic("rounding stays between two whole numbers")
+  prove -2e12 <= millionths <= 2e12
+  millionths.round().to_int() else panic("a number in range is finite")
 }
 
 fn read_coordinate(word: Str) -> Coordinate {
@@ -110,18 +115,28 @@ fn missing(keyword: Keyword) -> Mistake {
   Mistake { message: "the plan needs a line '{keyword.word} {keyword.operands}'" }
 }
 
-fn Draft.finish(take self) -> Plan {
+type WallCount = Int where 0 <= it <= max_walls
+
+// Only tests pass a limit, since a plan that reaches the real one takes tens of gigabytes.
+fn Draft.finish(take self, wall_limit: WallCount = max_walls) -> Plan {
   grid = @grid else fail missing(:grid)
   noise = @noise else fail missing(:noise)
   at_one_meter = @at_one_meter else fail missing(:loss_at_1m)
   per_decade = @per_decade else fail missing(:per_decade)
   if @transmitters.is_empty() { fail missing(:transmitter) }
+  if @walls.size > wall_limit {
+    fail Mistake { message: "the plan has more than {wall_limit.with_commas()} walls" }
+  }
+
   path_loss = PathLoss { at_one_meter, per_decade }
   Plan { grid, noise, path_loss, transmitters: @transmitters, walls: @walls }
 }
 
 // Bytes that aren't UTF-8 do no harm in a comment, and are a mistake anywhere else.
 pub fn parse(contents: [u8]) -> Plan {
+  claim never panics
+  claim terminates
+
   text = contents.utf8_lossy()
   var draft = Draft {}
   for index, line in text.trim_prefix("\u{feff}").lines() {

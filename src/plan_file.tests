@@ -65,6 +65,14 @@ test "the ends of each range are allowed" {
   expect mistake_in(smallest.replace("0.5\n", "0.000001\n")) == "no mistake"
 }
 
+test "a plan may have as many walls as the limit, and no more" {
+  var draft = Draft {}
+  for line in smallest.lines() { draft.add_line(line) }
+  for _ in 0..2 { draft.add_line("wall 0 0 1 1 3") }
+  expect draft.finish(wall_limit: 2).walls.size == 2
+  expect draft.finish(wall_limit: 1) fails Mistake { message: "the plan has more than 1 walls" }
+}
+
 test "nothing but the walls may be left out" {
   word = each("grid", "noise", "loss-at-1m", "loss-per-decade", "transmitter")
   expect mistake_in(smallest.replace(word, "#")).starts_with("the plan needs a line '{word} ")

@@ -2,7 +2,7 @@
 import ./decibels { Level }
 import ./geometry { Coordinate, Point, Segment }
 import ./radio { Channel, PathLoss, Signal }
-import ./walls { Wall }
+import ./walls { Wall, max_walls }
 
 part proofs/plans
 
@@ -29,7 +29,7 @@ pub data Plan {
   path_loss: PathLoss,
   transmitters: List<Transmitter>,
   walls: List<Wall>,
-} where not transmitters.is_empty()
+} where not transmitters.is_empty() and walls.size <= max_walls
 
 fn Plan.signal(self, transmitter: Transmitter, spot: Point) -> Signal {
   ray = Segment { from: transmitter.spot, to: spot }

@@ -11,6 +11,8 @@ part proofs/charges, proofs/redrawing
 
 pub data Wall { line: Segment, loss: Loss }
 
+pub const max_walls = crossings.max_touches
+
 // Positions go from 0 at the ray's start to its extent at its end.
 fn Wall.touch(self, ray: Segment) -> Touch? {
   claim never panics
@@ -32,5 +34,10 @@ fn Wall.touch(self, ray: Segment) -> Touch? {
 }
 
 pub fn loss_along(ray: Segment, walls: [Wall]) -> Int {
+  require walls.size <= max_walls
+  claim never panics
+  claim terminates
+  claim 0 <= result <= max_walls * decibels.max_level
+
   crossings.total_loss(walls.filter_map(wall => wall.touch(ray)))
 }

@@ -13,6 +13,7 @@ proof fn touches_if_in_the_way(wall: Wall, ray: Segment) {
 
 // A ray pays at least the loss of any wall in its way, and no more than all of those together.
 pub proof fn only_walls_in_the_way_count(walls: [Wall], ray: Segment) {
+  require walls.size <= max_walls
   claim every wall in walls {
     if is_in_the_way(wall.line, ray) { wall.loss <= loss_along(ray, walls) }
   }
@@ -56,7 +57,7 @@ pub proof fn a_corner_is_one_crossing(
   share: Int,
   whole: Int,
 ) {
-  require corners.size == walls.size
+  require corners.size == walls.size <= max_walls
   require every i, wall in walls {
     meets(wall.line, corners[i]) and is_near(corners[i], ray, share, whole)
   }

@@ -18,6 +18,7 @@ proof fn touches_are_within(a: [Wall], b: [Wall], ray: Segment) {
 }
 
 proof fn same_touches_same_loss(a: [Wall], b: [Wall], ray: Segment) {
+  require a.size <= max_walls, b.size <= max_walls
   require touches_no_more(a, b, ray), touches_no_more(b, a, ray)
   claim loss_along(ray, a) == loss_along(ray, b)
 
@@ -31,6 +32,7 @@ proof fn same_touches_same_loss(a: [Wall], b: [Wall], ray: Segment) {
 }
 
 pub proof fn order_is_ignored(a: [Wall], b: [Wall], ray: Segment) {
+  require a.size <= max_walls, b.size <= max_walls
   require every wall in a { b.has(wall) }, every wall in b { a.has(wall) }
   claim loss_along(ray, a) == loss_along(ray, b)
 
@@ -284,7 +286,7 @@ pub spec fn is_redrawn(before: [Wall], after: [Wall], cut: Cut) -> Bool {
 }
 
 pub proof fn cutting_is_ignored(before: [Wall], after: [Wall], cut: Cut, ray: Segment) {
-  require is_redrawn(before, after, cut)
+  require before.size <= max_walls, after.size <= max_walls, is_redrawn(before, after, cut)
   claim loss_along(ray, before) == loss_along(ray, after)
 
   spec first = Wall { ..cut.whole, line: Segment { from: cut.whole.line.from, to: cut.joint } }
