@@ -42,6 +42,8 @@ pub fn Segment.separates(self, a: Point, b: Point) -> Bool {
 }
 
 pub fn Segment.length_in_meters(self) -> F64 {
+  claim 0.0 <= result <= 1e7
+
   width = F64(@to.x - @from.x)
   height = F64(@to.y - @from.y)
   (width * width + height * height).sqrt() / F64(micrometers_per_meter)

@@ -64,3 +64,19 @@ test "a reader that goes away ends the tool with 141" with scenarios {
     expect process.wait_for_exit(1m) == 141
   })
 }
+
+test "a plan with every number at its limit gets a map" with scenarios {
+  plan = """
+    grid -1e6 -1e6 1e6 -1e6 1e6
+    noise 10000
+    loss-at-1m 10000
+    loss-per-decade 10000
+    transmitter -1e6 -1e6 -10000 9223372036854775807
+    transmitter -1e6 -1e6 -10000 9223372036854775807
+    wall 1 -1e6 1e6 1e6 10000
+    """
+  map = "y/x,-1000000,0,1000000\n-1000000,-30000.00,-90000.00,-103010.30\n"
+  with_tool(() => {
+    expect run_command("", input: plan) == CommandResult { stdout: map }
+  })
+}

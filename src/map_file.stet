@@ -13,6 +13,9 @@ fn meters_text(coordinate: Coordinate) -> Text {
 
 // Going by way of an integer keeps a ratio that's just below zero from printing as -0.00.
 fn ratio_text(ratio: F64) -> Text {
+  proved require -1e14 <= ratio <= 1e14
+  claim never panics
+
   hundredths = (ratio * 100.0).round().to_int() else panic("a ratio is finite")
   decimal.text(hundredths, 2)
 }

@@ -1,5 +1,5 @@
 // A floor plan, and the ratio that it gives at any spot.
-import ./decibels { Level }
+import ./decibels { Level, math_is_broken }
 import ./geometry { Coordinate, Point, Segment }
 import ./radio { Channel, PathLoss, Signal }
 import ./walls { Wall, max_walls }
@@ -16,7 +16,12 @@ pub data Axis { low: Coordinate, high: Coordinate, step: Step } where low <= hig
 pub fn Axis.count(self) -> Int { (@high - @low) / @step + 1 }
 
 pub fn Axis.at(self, index: Int) -> Coordinate {
-  require 0 <= index < @count()
+  proved require 0 <= index < @count()
+  claim never panics
+
+  // The samples stay inside the area, and only the last has no room for another after it.
+  claim @low <= result <= @high
+  claim (index == @count() - 1) == (result + @step > @high)
 
   @low + index * @step
 }
@@ -32,6 +37,8 @@ pub data Plan {
 } where not transmitters.is_empty() and walls.size <= max_walls
 
 fn Plan.signal(self, transmitter: Transmitter, spot: Point) -> Signal {
+  claim never panics except [math_is_broken]
+
   ray = Segment { from: transmitter.spot, to: spot }
   loss = @path_loss.over(ray.length_in_meters()) + walls.loss_along(ray, @walls)
   Signal { level: transmitter.power - loss, channel: transmitter.channel }
@@ -39,5 +46,10 @@ fn Plan.signal(self, transmitter: Transmitter, spot: Point) -> Signal {
 
 // The signal-to-interference ratio, in decibels.
 pub fn Plan.ratio_at(self, spot: Point) -> F64 {
+  // Every plan gets a finite ratio at every spot.
+  claim never panics except [math_is_broken]
+  claim terminates
+  claim -1e14 <= result <= 1e14
+
   radio.ratio(@transmitters.map(transmitter => @signal(transmitter, spot)), @noise)
 }

@@ -25,3 +25,7 @@ test "a wall weakens the signal on one side and the interference on the other" {
   expect plan.ratio_at(point(1, 0)).to_fixed(2) == "32.00"   // -20 dBm against -52 dBm
   expect plan.ratio_at(point(10, 0)).to_fixed(2) == "22.00"  // -25 dBm against -47 dBm
 }
+
+test "any plan gives a finite ratio at any spot" (plan: Plan, spot: Point) {
+  expect plan.ratio_at(spot).is_finite()
+}
