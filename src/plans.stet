@@ -39,6 +39,11 @@ pub data Plan {
 fn Plan.signal(self, transmitter: Transmitter, spot: Point) -> Signal {
   claim never panics except [math_is_broken]
 
+  spec path = Segment { from: transmitter.spot, to: spot }
+  claim result.channel == transmitter.channel
+  claim result.level + @path_loss.over(path.length_in_meters()) + walls.loss_along(path, @walls)
+    == transmitter.power
+
   ray = Segment { from: transmitter.spot, to: spot }
   loss = @path_loss.over(ray.length_in_meters()) + walls.loss_along(ray, @walls)
   Signal { level: transmitter.power - loss, channel: transmitter.channel }
@@ -50,6 +55,9 @@ pub fn Plan.ratio_at(self, spot: Point) -> F64 {
   claim never panics except [math_is_broken]
   claim terminates
   claim -1e14 <= result <= 1e14
+
+  // It's the ratio of one signal from each transmitter, against the plan's noise.
+  claim radio.is_ratio(result, @transmitters.map(each_one => @signal(each_one, spot)), @noise)
 
   radio.ratio(@transmitters.map(transmitter => @signal(transmitter, spot)), @noise)
 }
