@@ -2,7 +2,7 @@
 // which costs the greatest of their losses.
 import ./decibels { Loss }
 
-part proofs/crossings
+part proofs/crossings, proofs/totals
 
 // A wall covers the positions `start..end` along a ray.
 pub data Touch { start: Int, end: Int, loss: Loss } where start < end

@@ -1,0 +1,239 @@
+// What a ray pays in a plan that has any number of walls and corners.
+part of walls
+
+// The wall comes within 0.1 mm of the ray's point that's `share / whole` of the way along.
+pub spec fn passes(line: Segment, ray: Segment, share: Int, whole: Int) -> Bool {
+  any at: Meeting {
+    at.on_ray == share and at.whole == whole and are_close(line, ray, at)
+  }
+}
+
+// Like `offset_along`, but positive on the side that the ray starts on.
+pub spec fn still_ahead(line: Segment, ray: Segment, share: Int, whole: Int) -> Int {
+  offset = offset_along(line, ray, share, whole)
+  if line.offset(ray.from) > 0 { offset } else { -offset }
+}
+
+proof fn offset_in_measures(line: Segment, ray: Segment, share: Int, whole: Int) {
+  require line.separates(ray.from, ray.to)
+
+  spec sizes = measures(line, ray)
+  claim still_ahead(line, ray, share, whole) == sizes.before * (whole - share) - sizes.after * share
+}
+
+proof fn touch_has_point(wall: Wall, ray: Segment, share: Int, whole: Int) {
+  require passes(wall.line, ray, share, whole)
+  claim whole > 0
+  claim offset_along(wall.line, ray, share, whole).abs() <= wall.line.margin() * whole
+  claim if wall.touch(ray) is some(touch) {
+    touch.start * whole <= ray.extent() * share <= touch.end * whole
+  }
+
+  prove every at: Meeting {
+    if at.on_ray == share and at.whole == whole and are_close(wall.line, ray, at) {
+      offset_along(wall.line, ray, share, whole).abs() <= wall.line.margin() * whole
+    }
+  } by {
+    close_is_within_margin(wall.line, ray, at)
+  }
+
+  touch_is_its_stretch(wall, ray)
+  if wall.touch(ray) is some(touch) {
+    offset_in_measures(wall.line, ray, share, whole)
+    stretch_has_point(touch, measures(wall.line, ray), ray.extent(), share, whole)
+  }
+}
+
+// Whatever else is in the plan, the walls of a corner add no more than the greatest of their
+// losses.
+pub proof fn a_corner_adds_one_crossing(
+  others: [Wall],
+  corner: [Wall],
+  ray: Segment,
+  share: Int,
+  whole: Int,
+  greatest: Loss,
+) {
+  require others.size + corner.size <= max_walls
+  require every wall in corner {
+    passes(wall.line, ray, share, whole) and wall.loss <= greatest
+  }
+
+  claim loss_along(ray, others + corner) <= loss_along(ray, others) + greatest
+
+  spec touches = corner.filter_map(wall => wall.touch(ray))
+  spec rest = others.filter_map(wall => wall.touch(ray))
+  prove every wall in corner {
+    whole > 0
+      and wall.touch(ray) returns _
+      and if wall.touch(ray) is some(touch) {
+        touch.start * whole <= ray.extent() * share <= touch.end * whole and touch.loss <= greatest
+      }
+  } by {
+    touch_has_point(wall, ray, share, whole)
+  }
+
+  prove every touch in touches {
+    touch.start * whole <= ray.extent() * share <= touch.end * whole and touch.loss <= greatest
+  }
+
+  if corner.size > 0 { common_point_meets(touches, ray.extent() * share, whole) }
+  crossings.one_crossing(touches, greatest, Int.max_value())
+  prove (others + corner).filter_map(wall => wall.touch(ray)) == rest + touches
+  crossings.a_union_costs_no_more(rest + touches, rest, touches, Int.max_value())
+}
+
+// A point of a ray where it meets a wall or a corner, `share / whole` of the way along. The span is
+// a stretch of the ray around it, with the greatest loss there.
+pub spec data Place { share: Int, whole: Int, span: crossings.Span }
+
+// At the span's start the ray is still over 0.1 mm short of the wall's line, and at its end it's
+// over 0.1 mm past it.
+pub spec fn is_crossed_within(line: Segment, ray: Segment, span: crossings.Span) -> Bool {
+  clearance = line.margin() * ray.extent()
+  still_ahead(line, ray, span.start, ray.extent()) > clearance
+    and still_ahead(line, ray, span.end, ray.extent()) < -clearance
+}
+
+pub spec fn is_met_at(wall: Wall, ray: Segment, place: Place) -> Bool {
+  is_in_the_way(wall.line, ray)
+    and passes(wall.line, ray, place.share, place.whole)
+    and is_crossed_within(wall.line, ray, place.span)
+    and wall.loss <= place.span.loss
+}
+
+// If the ray meets its walls at separate places, it pays for each place once, at the greatest loss
+// there, however many walls share it.
+pub proof fn each_place_is_paid_once(walls: [Wall], ray: Segment, places: [Place]) {
+  require walls.size <= max_walls
+  require every j in 0..places.size {
+    every i in 0..j { places[i].span.end < places[j].span.start }
+  }
+
+  require every wall in walls {
+    if is_in_the_way(wall.line, ray) {
+      any place in places { is_met_at(wall, ray, place) }
+    }
+  }
+
+  require every place in places {
+    any wall in walls { is_met_at(wall, ray, place) and wall.loss == place.span.loss }
+  }
+
+  claim loss_along(ray, walls) == places.sum(place => place.span.loss)
+
+  spec touches = walls.filter_map(wall => wall.touch(ray))
+  spec spans = places.map(place => place.span)
+  touches_find_places(walls, ray, places)
+  places_find_touches(walls, ray, places)
+  prove every i in 0..places.size { crossings.is_one_crossing(touches, spans[i]) } by {
+    place_is_one_crossing(touches, ray.extent(), places, i)
+  }
+
+  prove every touch in touches {
+    any span in spans { crossings.is_inside(touch, span) }
+  }
+
+  crossings.each_span_pays_once(touches, spans)
+  prove spans.sum(span => span.loss) == places.sum(place => place.span.loss)
+}
+
+spec fn is_touch_at(touch: Touch, extent: Int, place: Place) -> Bool {
+  crossings.is_inside(touch, place.span)
+    and place.whole > 0
+    and touch.start * place.whole <= extent * place.share <= touch.end * place.whole
+    and touch.loss <= place.span.loss
+}
+
+proof fn met_means_touched(wall: Wall, ray: Segment, place: Place) {
+  require is_met_at(wall, ray, place)
+  claim wall.touch(ray) returns _
+  claim wall.touch(ray) is some(touch)
+    and is_touch_at(touch, ray.extent(), place)
+    and touch.loss == wall.loss
+
+  touches_if_in_the_way(wall, ray)
+  touch_has_point(wall, ray, place.share, place.whole)
+  touch_is_its_stretch(wall, ray)
+  if wall.touch(ray) is some(touch) {
+    offset_in_measures(wall.line, ray, place.span.start, ray.extent())
+    offset_in_measures(wall.line, ray, place.span.end, ray.extent())
+    stretch_is_inside(touch, measures(wall.line, ray), ray.extent(), place.span)
+  }
+}
+
+proof fn stretch_is_inside(touch: Touch, line: Measures, extent: Int, span: crossings.Span) {
+  require is_stretch(touch, line, extent), line.before + line.after > 0
+  require line.before * (extent - span.start) - line.after * span.start > line.margin * extent
+  require line.before * (extent - span.end) - line.after * span.end < -line.margin * extent
+  claim crossings.is_inside(touch, span)
+}
+
+proof fn touches_find_places(walls: [Wall], ray: Segment, places: [Place]) {
+  require every wall in walls {
+    if is_in_the_way(wall.line, ray) {
+      any place in places { is_met_at(wall, ray, place) }
+    }
+  }
+
+  claim every touch in walls.filter_map(wall => wall.touch(ray)) {
+    any place in places { is_touch_at(touch, ray.extent(), place) }
+  }
+
+  prove every wall in walls {
+    if wall.touch(ray) is some(touch) {
+      any place in places { is_touch_at(touch, ray.extent(), place) }
+    }
+  } by {
+    touches_if_in_the_way(wall, ray)
+    if places.first_where(place => is_met_at(wall, ray, place)) is some(place) {
+      met_means_touched(wall, ray, place)
+    }
+  }
+}
+
+proof fn places_find_touches(walls: [Wall], ray: Segment, places: [Place]) {
+  require every place in places {
+    any wall in walls { is_met_at(wall, ray, place) and wall.loss == place.span.loss }
+  }
+
+  spec touches = walls.filter_map(wall => wall.touch(ray))
+  claim every place in places {
+    any touch in touches {
+      crossings.is_inside(touch, place.span) and touch.loss == place.span.loss
+    }
+  }
+
+  prove every place in places {
+    any touch in touches {
+      crossings.is_inside(touch, place.span) and touch.loss == place.span.loss
+    }
+  } by {
+    if walls.first_where(wall => is_met_at(wall, ray, place) and wall.loss == place.span.loss)
+        is some(wall) {
+      met_means_touched(wall, ray, place)
+      prove wall.touch(ray) is some(touch) and touches.has(touch)
+    }
+  }
+}
+
+proof fn place_is_one_crossing(touches: [Touch], extent: Int, places: [Place], at: Int) {
+  require 0 <= at < places.size
+  require every j in 0..places.size {
+    every i in 0..j { places[i].span.end < places[j].span.start }
+  }
+
+  require every touch in touches {
+    any place in places { is_touch_at(touch, extent, place) }
+  }
+
+  require any touch in touches {
+    crossings.is_inside(touch, places[at].span) and touch.loss == places[at].span.loss
+  }
+
+  claim crossings.is_one_crossing(touches, places[at].span)
+
+  prove every touch in touches {
+    if crossings.is_inside(touch, places[at].span) { is_touch_at(touch, extent, places[at]) }
+  }
+}
