@@ -237,3 +237,101 @@ proof fn place_is_one_crossing(touches: [Touch], extent: Int, places: [Place], a
     if crossings.is_inside(touch, places[at].span) { is_touch_at(touch, extent, places[at]) }
   }
 }
+
+// The sine of the angle between the two is at least a twelfth, as it is from 5 degrees up.
+pub spec fn is_steep(line: Segment, ray: Segment) -> Bool {
+  (wall_x, wall_y) = (line.to.x - line.from.x, line.to.y - line.from.y)
+  (ray_x, ray_y) = (ray.to.x - ray.from.x, ray.to.y - ray.from.y)
+  cross = wall_x * ray_y - wall_y * ray_x
+  144 * (cross * cross) >= (wall_x * wall_x + wall_y * wall_y) * (ray_x * ray_x + ray_y * ray_y)
+}
+
+// The span goes on for 4,900 positions on each side of the point. A position is a micrometer or
+// less, so points that are a centimeter apart can have such spans with a gap between them.
+pub spec fn has_room(place: Place, extent: Int) -> Bool {
+  (place.span.start + 4900) * place.whole
+    <= extent * place.share
+    <= (place.span.end - 4900) * place.whole
+}
+
+// So places that are a centimeter apart are separate, unless the ray meets a wall at under 5
+// degrees.
+pub proof fn a_centimeter_is_enough(line: Segment, ray: Segment, place: Place) {
+  require is_in_the_way(line, ray), passes(line, ray, place.share, place.whole)
+  require is_steep(line, ray), has_room(place, ray.extent())
+  claim is_crossed_within(line, ray, place.span)
+
+  touch_has_point(Wall { line, loss: 0 }, ray, place.share, place.whole)
+  offset_in_measures(line, ray, place.share, place.whole)
+  offset_in_measures(line, ray, place.span.start, ray.extent())
+  offset_in_measures(line, ray, place.span.end, ray.extent())
+  steep_is_quickly_crossed(line, ray)
+  room_clears_margin(measures(line, ray), ray.extent(), place)
+}
+
+proof fn steep_is_quickly_crossed(line: Segment, ray: Segment) {
+  require line.separates(ray.from, ray.to), is_steep(line, ray)
+
+  spec sizes = measures(line, ray)
+  claim sizes.margin * ray.extent() <= 2400 * (sizes.before + sizes.after)
+
+  spec wall_x = line.to.x - line.from.x
+  spec wall_y = line.to.y - line.from.y
+  spec ray_x = ray.to.x - ray.from.x
+  spec ray_y = ray.to.y - ray.from.y
+  spec cross = wall_x * ray_y - wall_y * ray_x
+  prove line.offset(ray.to) - line.offset(ray.from) == cross
+  extent_is_near_length(wall_x, wall_y)
+  extent_is_near_length(ray_x, ray_y)
+  compare_by_squares(
+    line.extent(),
+    ray.extent(),
+    wall_x * wall_x + wall_y * wall_y,
+    ray_x * ray_x + ray_y * ray_y,
+    cross,
+  )
+}
+
+proof fn extent_is_near_length(x: Int, y: Int) {
+  claim (x.abs() + y.abs()) * (x.abs() + y.abs()) <= 2 * (x * x + y * y)
+
+  prove (x.abs() - y.abs()) * (x.abs() - y.abs()) >= 0
+}
+
+proof fn compare_by_squares(a: Int, b: Int, p: Int, q: Int, cross: Int) {
+  require a >= 0, b >= 0, a * a <= 2 * p, b * b <= 2 * q, p * q <= 144 * (cross * cross)
+  claim a * b <= 24 * cross.abs()
+
+  mul_monotonic(a * a, 2 * p, b * b)
+  mul_monotonic(b * b, 2 * q, 2 * p)
+  smaller_square(a * b, 24 * cross.abs())
+}
+
+proof fn smaller_square(a: Int, b: Int) {
+  require b >= 0, a * a <= b * b
+  claim a <= b
+}
+
+proof fn room_clears_margin(line: Measures, extent: Int, place: Place) {
+  require extent >= 0, place.whole > 0, has_room(place, extent), line.before + line.after > 0
+  require line.margin * extent <= 2400 * (line.before + line.after)
+  require (line.before * (place.whole - place.share) - line.after * place.share).abs()
+    <= line.margin * place.whole
+
+  spec span = place.span
+  claim line.before * (extent - span.start) - line.after * span.start > line.margin * extent
+  claim line.before * (extent - span.end) - line.after * span.end < -line.margin * extent
+
+  spec across = line.before + line.after
+  mul_monotonic(across * place.share, (line.before + line.margin) * place.whole, extent)
+  mul_monotonic((line.before - line.margin) * place.whole, across * place.share, extent)
+  mul_monotonic((span.start + 4900) * place.whole, extent * place.share, across)
+  mul_monotonic(extent * place.share, (span.end - 4900) * place.whole, across)
+  cancel_factor((span.start + 4900) * across, (line.before + line.margin) * extent, place.whole)
+  cancel_factor((line.before - line.margin) * extent, (span.end - 4900) * across, place.whole)
+}
+
+proof fn cancel_factor(a: Int, b: Int, factor: Int) {
+  require factor > 0, a * factor <= b * factor
+  claim a <= b
+}
