@@ -7,7 +7,7 @@ import ./crossings { Touch }
 import ./decibels { Loss }
 import ./geometry { Point, Segment }
 
-part proofs/charges, proofs/nearness, proofs/places, proofs/redrawing
+part proofs/charges, proofs/nearness, proofs/places, proofs/redrawing, proofs/rounding
 
 pub data Wall { line: Segment, loss: Loss }
 
