@@ -32,6 +32,9 @@ fn main() -> u8 {
   // No map is begun until the whole plan has been accepted.
   claim before map_file.write(_, _) { plan_file.parse returned _ }
 
+  // A plan that's refused gets exit code 1 and a message.
+  claim plan_file.parse never failed or (result == 1 and report_error called)
+
   options = cli.read<Options>("signal-map") catch e { return cli.report(e) }
   input = read_input(options.plan) catch e { return report_error(2, "{e}") }
   plan = plan_file.parse(input) catch mistake { return report_error(1, mistake.message) }

@@ -48,6 +48,17 @@ test "a plan with a mistake gets a message and no map" with scenarios {
   })
 }
 
+test "a mistake on any line, among good ones, leaves no map" with scenarios {
+  var lines = "{open_floor}\nwall 1 -1 1 1 3".lines().map(line => "{line}")
+  at = each(0..6)
+  lines.insert(at, "wall 0 0 1 1 thick")
+  message = "signal-map: line {at + 1}: a loss must be a number, not 'thick'\n"
+  with_tool(() => {
+    expect run_command("", input: lines.join("\n"))
+      == CommandResult { exit_code: 1, stderr: message }
+  })
+}
+
 test "a wrong command line exits with 2" with scenarios {
   with_tool(() => {
     expect run_command("x")

@@ -137,6 +137,9 @@ pub fn parse(contents: [u8]) -> Plan {
   claim never panics
   claim terminates
 
+  // A mistake that's found in any line is never passed over.
+  claim if succeeds { Draft.add_line never failed and Draft.add never failed }
+
   text = contents.utf8_lossy()
   var draft = Draft {}
   for index, line in text.trim_prefix("\u{feff}").lines() {
