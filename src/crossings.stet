@@ -82,8 +82,6 @@ pub fn total_loss(touches: [Touch]) -> Int {
     invariant charged == charge_at(sorted[..index], latest)
 
     invariant 0 <= charged <= total <= sorted[..index].sum(done => done.loss)
-    invariant total <= index * decibels.max_level
-    invariant every done in sorted[..index] { done.loss <= total }
     invariant if all_meet(sorted) {
       total == charged and (total == 0 or any done in sorted { done.loss == total })
     }

@@ -15,8 +15,8 @@ pub type Received = Int where -9_100_000_000_000_000_000 <= it <= max_level
 
 pub fn from_units(units: Int) -> F64 { F64(units) / F64(units_per_decibel) }
 
-// The prover can't follow std's log10 and pow. So the next two functions, which make the only calls
-// of those, check that each answer is in its range. Nothing else can stop a calculation.
+// The prover can't follow std's log10 and pow. So `decades_in` and `linear_share`, which make the
+// only calls of those, check that each answer is in its range. A calculation has no other panic.
 pub fn math_is_broken() -> never { panic("log10 or pow gave an impossible answer") }
 
 // How many tenfold increases make up the multiple.
@@ -101,8 +101,5 @@ proof fn adding_never_lowers(level: Received, greatest: Received, decades: F64) 
   require level <= greatest, 0.0 <= decades <= 16.0
   claim from_units(level) <= from_units(greatest) + 10.0 * decades
 
-  prove F64(level) <= F64(greatest)
   prove from_units(level) <= from_units(greatest)
-  prove -1e13 <= from_units(greatest) <= 1e13
-  prove from_units(greatest) <= from_units(greatest) + 10.0 * decades
 }

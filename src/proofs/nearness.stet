@@ -80,13 +80,6 @@ spec fn nearest(line: Segment, point: Point) -> Int {
 proof fn nearest_is_near(line: Segment, point: Point) {
   require line.extent() > 0, line.side(point) == :on
   claim is_near(point, line, nearest(line, point), line.extent())
-
-  prove (
-    (point.x - line.from.x) * line.extent() - (line.to.x - line.from.x) * nearest(line, point)
-  ).abs() == line.offset(point).abs()
-  prove (
-    (point.y - line.from.y) * line.extent() - (line.to.y - line.from.y) * nearest(line, point)
-  ).abs() == line.offset(point).abs()
 }
 
 proof fn on_means_near(line: Segment, point: Point) {
@@ -118,8 +111,6 @@ proof fn close_is_within_margin(line: Segment, ray: Segment, at: Meeting) {
     - blend(line.from.x, line.to.x, at.on_wall, at.whole)
   spec dy = blend(ray.from.y, ray.to.y, at.on_ray, at.whole)
     - blend(line.from.y, line.to.y, at.on_wall, at.whole)
-  prove offset_along(line, ray, at.on_ray, at.whole)
-    == (line.to.x - line.from.x) * dy - (line.to.y - line.from.y) * dx
   small_cross_product(line.to.x - line.from.x, line.to.y - line.from.y, dx, dy, 100 * at.whole)
 }
 
@@ -171,7 +162,6 @@ proof fn close_means_comes_close(line: Segment, ray: Segment, at: Meeting) {
   claim comes_close(line, ray)
 
   close_is_not_to_one_side(line, ray, at)
-  prove are_close(line, ray, at)
 }
 
 // The lines of two segments that aren't parallel meet exactly.
@@ -180,11 +170,6 @@ proof fn lines_cross(line: Segment, ray: Segment, at: Meeting, sign: Int) {
   require at.on_wall == sign * ray.offset(line.from), at.on_ray == -sign * line.offset(ray.from)
   require at.whole == sign * (ray.offset(line.from) - ray.offset(line.to)), at.whole > 0
   claim lines_are_close(line, ray, at)
-
-  prove blend(line.from.x, line.to.x, at.on_wall, at.whole)
-    == blend(ray.from.x, ray.to.x, at.on_ray, at.whole)
-  prove blend(line.from.y, line.to.y, at.on_wall, at.whole)
-    == blend(ray.from.y, ray.to.y, at.on_ray, at.whole)
 }
 
 proof fn in_the_way_is_close(line: Segment, ray: Segment) {
@@ -194,6 +179,8 @@ proof fn in_the_way_is_close(line: Segment, ray: Segment) {
   prove line.extent() > 0 and ray.extent() > 0
 
   spec whole = ray.extent()
+
+  // If an end of the wall is on the ray, they're close there. Otherwise they cross exactly.
   if ray.side(line.from) == :on {
     nearest_is_near(ray, line.from)
     close_means_comes_close(line, ray, Meeting {

@@ -37,7 +37,6 @@ proof fn touch_has_point(wall: Wall, ray: Segment, share: Int, whole: Int) {
     close_is_within_margin(wall.line, ray, at)
   }
 
-  touch_is_its_stretch(wall, ray)
   if wall.touch(ray) is some(touch) {
     offset_in_measures(wall.line, ray, share, whole)
     stretch_has_point(touch, measures(wall.line, ray), ray.extent(), share, whole)
@@ -130,12 +129,7 @@ pub proof fn each_place_is_paid_once(walls: [Wall], ray: Segment, places: [Place
     place_is_one_crossing(touches, ray.extent(), places, i)
   }
 
-  prove every touch in touches {
-    any span in spans { crossings.is_inside(touch, span) }
-  }
-
   crossings.each_span_pays_once(touches, spans)
-  prove spans.sum(span => span.loss) == places.sum(place => place.span.loss)
 }
 
 spec fn is_touch_at(touch: Touch, extent: Int, place: Place) -> Bool {
@@ -152,7 +146,6 @@ proof fn met_means_touched(wall: Wall, ray: Segment, place: Place) {
     and is_touch_at(touch, ray.extent(), place)
     and touch.loss == wall.loss
 
-  touches_if_in_the_way(wall, ray)
   touch_has_point(wall, ray, place.share, place.whole)
   touch_is_its_stretch(wall, ray)
   if wall.touch(ray) is some(touch) {
@@ -232,10 +225,6 @@ proof fn place_is_one_crossing(touches: [Touch], extent: Int, places: [Place], a
   }
 
   claim crossings.is_one_crossing(touches, places[at].span)
-
-  prove every touch in touches {
-    if crossings.is_inside(touch, places[at].span) { is_touch_at(touch, extent, places[at]) }
-  }
 }
 
 // The sine of the angle between the two is at least a twelfth, as it is from 5 degrees up.
@@ -263,8 +252,6 @@ pub proof fn a_centimeter_is_enough(line: Segment, ray: Segment, place: Place) {
 
   touch_has_point(Wall { line, loss: 0 }, ray, place.share, place.whole)
   offset_in_measures(line, ray, place.share, place.whole)
-  offset_in_measures(line, ray, place.span.start, ray.extent())
-  offset_in_measures(line, ray, place.span.end, ray.extent())
   steep_is_quickly_crossed(line, ray)
   room_clears_margin(measures(line, ray), ray.extent(), place)
 }
@@ -280,9 +267,6 @@ proof fn steep_is_quickly_crossed(line: Segment, ray: Segment) {
   spec ray_x = ray.to.x - ray.from.x
   spec ray_y = ray.to.y - ray.from.y
   spec cross = wall_x * ray_y - wall_y * ray_x
-  prove line.offset(ray.to) - line.offset(ray.from) == cross
-  extent_is_near_length(wall_x, wall_y)
-  extent_is_near_length(ray_x, ray_y)
   compare_by_squares(
     line.extent(),
     ray.extent(),
@@ -292,18 +276,11 @@ proof fn steep_is_quickly_crossed(line: Segment, ray: Segment) {
   )
 }
 
-proof fn extent_is_near_length(x: Int, y: Int) {
-  claim (x.abs() + y.abs()) * (x.abs() + y.abs()) <= 2 * (x * x + y * y)
-
-  prove (x.abs() - y.abs()) * (x.abs() - y.abs()) >= 0
-}
-
 proof fn compare_by_squares(a: Int, b: Int, p: Int, q: Int, cross: Int) {
   require a >= 0, b >= 0, a * a <= 2 * p, b * b <= 2 * q, p * q <= 144 * (cross * cross)
   claim a * b <= 24 * cross.abs()
 
   mul_monotonic(a * a, 2 * p, b * b)
-  mul_monotonic(b * b, 2 * q, 2 * p)
   smaller_square(a * b, 24 * cross.abs())
 }
 
@@ -324,14 +301,4 @@ proof fn room_clears_margin(line: Measures, extent: Int, place: Place) {
 
   spec across = line.before + line.after
   mul_monotonic(across * place.share, (line.before + line.margin) * place.whole, extent)
-  mul_monotonic((line.before - line.margin) * place.whole, across * place.share, extent)
-  mul_monotonic((span.start + 4900) * place.whole, extent * place.share, across)
-  mul_monotonic(extent * place.share, (span.end - 4900) * place.whole, across)
-  cancel_factor((span.start + 4900) * across, (line.before + line.margin) * extent, place.whole)
-  cancel_factor((line.before - line.margin) * extent, (span.end - 4900) * across, place.whole)
-}
-
-proof fn cancel_factor(a: Int, b: Int, factor: Int) {
-  require factor > 0, a * factor <= b * factor
-  claim a <= b
 }

@@ -84,7 +84,6 @@ pub proof fn rounding_is_forgiven(
     scale,
     wall_error,
   )
-  prove are_close(line, ray, at)
   close_is_not_to_one_side(line, ray, at)
 }
 

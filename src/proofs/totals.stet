@@ -36,11 +36,9 @@ proof fn a_gap_adds_up(all: [Touch], a: [Touch], b: [Touch], gap: Int, at: Int) 
   if at >= Int.min_value() {
     a_gap_adds_up(all, a, b, gap, at - 1)
     cover_of_union(all, a, b, at)
-    prove if at <= gap {
-      charge_at(b, at) == 0 and charge_at(b, at - 1) == 0 and heaviest(b, at) == 0
-    } else {
-      charge_at(a, at) == 0 and charge_at(a, at - 1) == 0 and heaviest(a, at) == 0
-    }
+
+    // At each step, one side of the gap has no crossing under way.
+    prove if at <= gap { charge_at(b, at) == 0 } else { charge_at(a, at - 1) == 0 }
   }
 }
 
@@ -57,12 +55,7 @@ pub proof fn one_crossing(touches: [Touch], loss: Int, at: Int) {
     paid_by(touches, at) == charge_at(touches, at)
   }
 
-  if at >= Int.min_value() {
-    one_crossing(touches, loss, at - 1)
-    prove is_covered(touches, at)
-      or (every touch in touches { at < touch.start })
-      or (every touch in touches { touch.end <= at })
-  }
+  if at >= Int.min_value() { one_crossing(touches, loss, at - 1) }
 }
 
 // A stretch of a ray, and the greatest loss in it.
@@ -102,37 +95,9 @@ pub proof fn each_span_pays_once(touches: [Touch], spans: [Span]) {
     spec others = spans[..spans.size - 1]
     spec earlier = touches.filter(touch => not is_inside(touch, last))
     spec latest = touches.filter(touch => is_inside(touch, last))
-    prove every touch in earlier {
-      any span in others { is_inside(touch, span) }
-    }
 
-    prove every span in others { span.end < last.start }
-    prove every span in others { is_one_crossing(earlier, span) } by {
-      crossing_stays(touches, earlier, span, last)
-    }
-
-    prove is_one_crossing(touches, last)
     each_span_pays_once(earlier, others)
     one_crossing(latest, last.loss, Int.max_value())
-    prove paid_by(latest, Int.max_value()) == last.loss
     a_gap_adds_up(touches, earlier, latest, last.start - 1, Int.max_value())
-  } else {
-    prove touches.size == 0 by {
-      if touches.first() is some(touch) {
-        prove any span in spans { is_inside(touch, span) }
-      }
-    }
-
-    one_crossing(touches, 0, Int.max_value())
-  }
-}
-
-proof fn crossing_stays(touches: [Touch], earlier: [Touch], span: Span, last: Span) {
-  require is_one_crossing(touches, span), span.end < last.start
-  require earlier == touches.filter(touch => not is_inside(touch, last))
-  claim is_one_crossing(earlier, span)
-
-  prove every touch in touches {
-    if is_inside(touch, span) { earlier.has(touch) }
   }
 }
