@@ -2,8 +2,9 @@
 
 ## Open questions
 - **How much rounding error should be forgiven?** SPEC.md gives no figure. The program forgives
-  0.1 mm on each axis, which covers coordinates written with four decimals or more. In a plan that's
-  rounded to the millimeter, walls that were meant to meet on a slant may count as apart.
+  0.1 mm on each axis between a wall and a ray, which covers coordinates written with four decimals
+  or more, as each is then out by 0.05 mm at most. If the wall and the transmitter are both out by
+  0.1 mm, or the plan is rounded to the millimeter, walls that were meant to meet may count as apart.
 - **Is a joint that was rounded off a slanted wall still "the same wall"?** It bends the wall, and a
   tolerance has to end somewhere. So the bend can still matter to a ray, a transmitter or a spot
   that's almost exactly 0.1 mm from that wall or from one of its corners.
@@ -16,6 +17,8 @@
 5. Each spot compares its strongest transmitter with the others on that channel plus the noise, and
    those are added as linear powers, never as decibels.
 6. A plan with a mistake in it gets a message and no map.
+7. Walls that a ray meets at clearly separate places are each paid for.
+8. Every plan that's accepted gets a finite ratio at every spot.
 
 ## Other rules
 - If several transmitters tie for strongest, the spot shows the worst of their ratios.
@@ -25,6 +28,7 @@
   power or a loss at most 10,000 dB. A loss can't be negative, and a step is at least a micrometer.
   So that their losses can be added up, a plan has at most 900 million walls.
 - The grid includes its far edge only if a step lands on it. Walls and transmitters may be outside it.
+- The grid's step is taken as written. With 0.3333 for a third, spots drift further out at each step.
 - A wall's loss is the same at any angle. Walls that a ray meets within about 0.2 mm of each other are
   one crossing, and that distance is greater at a shallow angle.
 - A wall with no length is accepted, and blocks nothing.

@@ -35,26 +35,54 @@ Nearer than a meter, d counts as 1.
 - **A ray along a wall** doesn't pay for that wall, but does pay for the walls that meet it.
 - **A wall that the transmitter or the spot is on** is free, on both sides. To have it shield one
   side, put the transmitter a centimeter to the other.
-- **Rounding error** of up to 0.1 mm on each axis is forgiven in all of those.
+- **Rounding error** of up to 0.1 mm on each axis is forgiven in all of those. That's the wall's
+  error and the ray's together, so it covers a plan whose coordinates all have four decimals.
 
 Time grows with spots × transmitters × walls. 40,000 spots, 40 transmitters and 1,250 walls take
 about 5 seconds on four cores.
 
 ## What's proved
-These hold for the plan as it has been read, in whole micrometers, whenever the calculation finishes.
+These hold for the plan as it has been read, in whole micrometers. "Within 0.1 mm" is on each axis.
+
+**Every spot gets a ratio.** Reading any input ends in a plan or a message. For every plan and every
+spot, the calculation ends in a finite ratio that can be printed. That takes enough memory, and a
+`log10` and a `pow` whose answers are in range, which is checked on every call and not proved. The
+rest is about those finished calculations.
+
+**Redrawing**
 - Reordering the walls changes no spot's ratio.
 - Nor does redrawing a wall as two pieces, whose joint is exactly on the wall.
-- Walls that meet at one point of a ray, each to within 0.1 mm, cost just the greatest loss among
-  those that the ray doesn't start on, end on or run along. That's for a corner by itself.
-- In any plan, a ray pays at least the loss of each wall in its way, and no more than all of those
-  together. Walls whose stretches of the ray overlap are charged once, at the greatest loss, and
-  those charges add up.
-- No map is begun until the whole plan has been accepted.
+
+**Walls and corners**
+- A wall is in a ray's way just when it comes within 0.1 mm of the ray, unless the ray starts or ends
+  within 0.1 mm of the wall's line, or both of the wall's ends are that near the ray's line.
+- A ray pays at least the loss of each wall in its way, and no more than all of those together.
+- Walls that pass within 0.1 mm of one point of a ray are a corner. Whatever else is in the plan, a
+  corner adds no more than its greatest loss.
+- If the walls in a ray's way are met at separate places, its whole loss is the sum of the greatest
+  loss at each. Two places are separate if, between them, the ray gets clear of the lines of their
+  walls by over 0.1 mm. A centimeter is enough, unless it meets a wall at under 5 degrees. Nearer
+  than that, walls whose stretches of the ray overlap or adjoin are charged once.
+- With four decimals in every coordinate, a wall that was meant to meet a ray still passes within
+  0.1 mm of that same point. So a corner is still a corner, and a wall that the transmitter or the
+  spot was meant to be on is still free.
+
+**The ratio**
+- Each transmitter gives one signal: its power, less the loss over distance and the walls' loss.
+- The ratio is a strongest signal's, against the noise and all the others on its channel, and no
+  others. In a tie it's the worst such ratio.
+- Those powers are added in linear units, by the usual formula in floating point. The proof doesn't
+  say how accurate that is.
+- A spot never looks better than the noise alone, or any one rival on the channel, would leave it.
+
+**Mistakes.** No map is begun until the whole plan has been accepted. A mistake that's found in any
+line ends in exit code 1, with a message.
 
 ## What's only tested
-- That the right walls are found to be in the way, and told apart, on plans with many corners. That's
-  compared with exact fractions.
-- Redrawing a slanted wall at a joint that had to be rounded.
-- The loss over distance, choosing the strongest signal and its channel, and adding powers in linear
-  units, which is compared with the formula in milliwatts.
-- Reading the plan, refusing its mistakes, laying out the grid and writing the CSV.
+- The whole printed map, with several transmitters, channels and walls. It's compared with a model
+  that uses milliwatts and exact fractions.
+- The distance and its loss, and the accuracy of the sum of powers.
+- Redrawing a slanted wall at a joint that had to be rounded, and a ray along a rounded wall. Those
+  are compared with exact fractions, at four decimals and with the whole 0.1 mm of error.
+- What each line of a plan means, and which lines are mistakes.
+- Laying out the grid and writing the CSV.

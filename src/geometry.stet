@@ -5,7 +5,8 @@ const micrometers_per_meter = 1_000_000
 // 1,000 km. A product of three lengths has to fit in an i128.
 pub const max_coordinate = 1_000_000_000_000
 
-// How far a point may be from where it was meant to be, on each axis. This is 0.1 mm.
+// How far a point may be from a line that it was meant to be on, on each axis. This is 0.1 mm, and
+// has to cover the rounding of both.
 const tolerance = 100
 
 pub type Coordinate = Int where -max_coordinate <= it <= max_coordinate
