@@ -60,9 +60,9 @@ rest is about those finished calculations.
 - Walls that pass within 0.1 mm of one point of a ray are a corner. Whatever else is in the plan, a
   corner adds no more than its greatest loss.
 - If the walls in a ray's way are met at separate places, its whole loss is the sum of the greatest
-  loss at each. Two places are separate if, between them, the ray gets clear of the lines of their
-  walls by over 0.1 mm. A centimeter is enough, unless it meets a wall at under 5 degrees. Nearer
-  than that, walls whose stretches of the ray overlap or adjoin are charged once.
+  loss at each. Two places are separate if, between them, two micrometers of the ray are over 0.1 mm
+  from their walls' lines. A centimeter between them is enough, unless the ray meets a wall at under
+  5 degrees. In any plan, walls whose stretches of the ray overlap or adjoin are charged once.
 - With four decimals in every coordinate, a wall that was meant to meet a ray still passes within
   0.1 mm of that same point. So a corner is still a corner, and a wall that the transmitter or the
   spot was meant to be on is still free.

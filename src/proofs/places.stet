@@ -132,6 +132,47 @@ pub proof fn each_place_is_paid_once(walls: [Wall], ray: Segment, places: [Place
   crossings.each_span_pays_once(touches, spans)
 }
 
+// An ordinary plan meets those conditions, so they aren't empty. It has a corner 3 m along the ray,
+// whose walls end on either side of it, and a wall by itself a centimeter later.
+pub proof fn an_example_has_places() {
+  spec ray = Segment { from: Point { x: 0, y: 0 }, to: Point { x: 10_000_000, y: 0 } }
+  spec up = upright(3_000_050, 80, 1_000_000, 3)
+  spec down = upright(2_999_950, -80, -1_000_000, 10)
+  spec later = upright(3_010_000, -1_000_000, 1_000_000, 4)
+  claim loss_along(ray, [up, later, down]) == 14
+
+  spec corner = Place {
+    share: 300,
+    whole: 1000,
+    span: crossings.Span { start: 2_995_100, end: 3_004_900, loss: 10 },
+  }
+
+  spec alone = Place {
+    share: 301,
+    whole: 1000,
+    span: crossings.Span { start: 3_005_100, end: 3_014_900, loss: 4 },
+  }
+
+  spec at_corner = Meeting { on_wall: 0, on_ray: 300, whole: 1000 }
+  prove are_close(up.line, ray, at_corner) and are_close(down.line, ray, at_corner)
+  prove are_close(later.line, ray, Meeting { on_wall: 500, on_ray: 301, whole: 1000 })
+
+  // The example is here to show that these calls are allowed, so keep them.
+  a_centimeter_is_enough(up.line, ray, corner)
+  a_centimeter_is_enough(down.line, ray, corner)
+  a_centimeter_is_enough(later.line, ray, alone)
+  each_place_is_paid_once([up, later, down], ray, [corner, alone])
+}
+
+spec fn upright(
+  x: geometry.Coordinate,
+  from: geometry.Coordinate,
+  to: geometry.Coordinate,
+  loss: Loss,
+) -> Wall {
+  Wall { line: Segment { from: Point { x, y: from }, to: Point { x, y: to } }, loss }
+}
+
 spec fn is_touch_at(touch: Touch, extent: Int, place: Place) -> Bool {
   crossings.is_inside(touch, place.span)
     and place.whole > 0
