@@ -176,8 +176,6 @@ proof fn in_the_way_is_close(line: Segment, ray: Segment) {
   require is_in_the_way(line, ray)
   claim comes_close(line, ray) and line.extent() > 0 and ray.extent() > 0
 
-  prove line.extent() > 0 and ray.extent() > 0
-
   spec whole = ray.extent()
 
   // If an end of the wall is on the ray, they're close there. Otherwise they cross exactly.

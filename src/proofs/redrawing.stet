@@ -215,8 +215,6 @@ proof fn joint_is_between(line: Segment, joint: Point, ray: Segment) {
   spec to = ray.offset(line.to)
   claim min(from, to) <= ray.offset(joint) <= max(from, to)
 
-  prove (ray.offset(joint) - from) * line.extent()
-    == (to - from) * Segment { from: line.from, to: joint }.extent()
   share_is_smaller(
     ray.offset(joint) - from,
     to - from,
@@ -260,6 +258,7 @@ proof fn direction_is_ignored(wall: Wall, other: Wall, ray: Segment) {
   claim wall.touch(ray) == other.touch(ray)
 
   if wall.line != other.line {
+    // Turning a line round only changes the sign of its offsets.
     prove wall.line.offset(ray.from) == -other.line.offset(ray.from)
   }
 }
@@ -291,15 +290,16 @@ pub proof fn cutting_is_ignored(before: [Wall], after: [Wall], cut: Cut, ray: Se
 
   spec first = Wall { ..cut.whole, line: Segment { from: cut.whole.line.from, to: cut.joint } }
   spec second = Wall { ..cut.whole, line: Segment { from: cut.joint, to: cut.whole.line.to } }
+
+  // Either piece may have been drawn backward.
   direction_is_ignored(cut.first, first, ray)
   direction_is_ignored(cut.second, second, ray)
   pieces_touch_as_the_whole(cut.whole, first, second, cut.joint, ray)
   prove cut.whole.touch(ray) returns _
   prove first.touch(ray) returns _ and second.touch(ray) returns _
   prove cut.first.touch(ray) returns _ and cut.second.touch(ray) returns _
-  prove cut.first.touch(ray) == first.touch(ray)
-  prove cut.second.touch(ray) == second.touch(ray)
-  prove are_shared(cut.whole.touch(ray), first.touch(ray), second.touch(ray))
+
+  // So both plans have the same touches.
   pieces_stand_in(before, after, cut, ray)
   same_touches_same_loss(before, after, ray)
 }
