@@ -71,6 +71,13 @@ test "a shallow crossing pays once, even with joints beside the ray" {
   expect loss_along(east, pieces) == 5
 }
 
+test "a wall that's almost along a ray doesn't hide the walls that cross it" {
+  // Each of these lines is within 0.1 mm of the ray from 3 m to 7 m.
+  grazed = each(wall(1, -0.0002, 9, 0.0002, 3), wall(7, 0.0001, 9, 0.0002, 3))
+  expect loss_along(east, [grazed]) == 3
+  expect loss_along(east, [wall(3.5, -1, 3.5, 1, 12), wall(6.5, -1, 6.5, 1, 12), grazed]) == 24
+}
+
 test "a wall that a ray starts or ends on is free" {
   expect loss_along(east, [wall(0, -1, 0, 1, 3), wall(9, -1, 11, 1, 3)]) == 0
   expect loss_along(east, [wall(0.001, -1, 0.001, 1, 3), wall(9.999, -1, 9.999, 1, 4)]) == 7
