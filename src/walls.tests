@@ -205,3 +205,19 @@ test "matches exact fractions with four decimals, and with the whole 0.1 mm of e
     expect loss_along(line, pieces) == model_loss(ray, strokes)
   }
 }
+
+// A point that's within 0.4 mm of `east`, so a wall between two of them is almost along it.
+fn beside_east(edit rng: random.Rng) -> Point {
+  Point { x: rng.between(0, 10_000_000), y: rng.between(-400, 400) }
+}
+
+test "walls that are a meter apart are each paid for, whatever else the ray grazes" (seed: u64) {
+  var rng = random.new(seed)
+  across = List.filled_by(9, at => wall(F64(at + 1), -1, F64(at + 1), 1, rng.below(20)))
+  grazed = List.filled_by(rng.between(1, 4), _ => Wall {
+    line: Segment { from: beside_east(edit rng), to: beside_east(edit rng) },
+    loss: rng.below(20),
+  })
+
+  expect loss_along(east, across + grazed) >= across.sum(crossed => crossed.loss)
+}

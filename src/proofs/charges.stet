@@ -25,6 +25,13 @@ pub proof fn only_walls_in_the_way_count(walls: [Wall], ray: Segment) {
   touches_add_up(walls, ray)
 }
 
+// No wall lets a signal through the others more easily. So whatever a ray is shown to pay for some
+// of a plan's walls, it pays at least that much in the whole plan.
+pub proof fn more_walls_never_cost_less(fewer: [Wall], more: [Wall], ray: Segment) {
+  require fewer.size <= max_walls, more.size <= max_walls, every wall in fewer { more.has(wall) }
+  claim loss_along(ray, fewer) <= loss_along(ray, more)
+}
+
 proof fn touches_add_up(walls: [Wall], ray: Segment) {
   claim walls.filter_map(wall => wall.touch(ray)).sum(touch => touch.loss)
     == walls.sum(wall => if is_in_the_way(wall.line, ray) { wall.loss } else { 0 })
