@@ -17,7 +17,8 @@
 5. Each spot compares its strongest transmitter with the others on that channel plus the noise, and
    those are added as linear powers, never as decibels.
 6. A plan with a mistake in it gets a message and no map.
-7. Walls that a ray meets at clearly separate places are each paid for.
+7. Walls that a ray crosses at clearly separate places are each paid for, and adding a wall never
+   lowers a ray's loss.
 8. Every plan that's accepted gets a finite ratio at every spot.
 
 ## Other rules
@@ -29,7 +30,8 @@
   So that their losses can be added up, a plan has at most 900 million walls.
 - The grid includes its far edge only if a step lands on it. Walls and transmitters may be outside it.
 - The grid's step is taken as written. With 0.3333 for a third, spots drift further out at each step.
-- A wall's loss is the same at any angle. Walls that a ray meets within about 0.2 mm of each other are
-  one crossing, and that distance is greater at a shallow angle.
+- A wall's loss is the same at any angle. Two walls that a ray meets within about 0.2 mm of each other
+  are one crossing, and that distance is greater at a shallow angle. The ray pays for the dearest
+  choice of walls of which no two are one crossing.
 - A wall with no length is accepted, and blocks nothing.
 - Only a plan's first mistake is reported.

@@ -33,6 +33,8 @@ Nearer than a meter, d counts as 1.
 - **A corner is one crossing,** at the greatest loss of the walls that meet there. So is a corner
   that the ray only grazes, a wall's free end, and a wall that's drawn twice.
 - **A ray along a wall** doesn't pay for that wall, but does pay for the walls that meet it.
+- **A ray that's almost along a wall** pays for that wall, or for the walls that cross it while it's
+  within 0.1 mm of that wall's line, whichever is more.
 - **A wall that the transmitter or the spot is on** is free, on both sides. To have it shield one
   side, put the transmitter a centimeter to the other.
 - **Rounding error** of up to 0.1 mm on each axis is forgiven in all of those. That's the wall's
@@ -57,12 +59,13 @@ rest is about those finished calculations.
 - A wall is in a ray's way just when it comes within 0.1 mm of the ray, unless the ray starts or ends
   within 0.1 mm of the wall's line, or both of the wall's ends are that near the ray's line.
 - A ray pays at least the loss of each wall in its way, and no more than all of those together.
+- Adding walls never lowers a ray's loss.
 - Walls that pass within 0.1 mm of one point of a ray are a corner. Whatever else is in the plan, a
   corner adds no more than its greatest loss.
 - If the walls in a ray's way are met at separate places, its whole loss is the sum of the greatest
   loss at each. Two places are separate if, between them, two micrometers of the ray are over 0.1 mm
   from their walls' lines. A centimeter between them is enough, unless the ray meets a wall at under
-  5 degrees. In any plan, walls whose stretches of the ray overlap or adjoin are charged once.
+  5 degrees. With any other walls added, the ray still pays at least that sum.
 - With four decimals in every coordinate, a wall that was meant to meet a ray still passes within
   0.1 mm of that same point. So a corner is still a corner, and a wall that the transmitter or the
   spot was meant to be on is still free.

@@ -1,5 +1,6 @@
-// What a ray pays for the walls that it touches. Touches that overlap or adjoin are one crossing,
-// which costs the greatest of their losses.
+// What a ray pays for the walls that it touches. Two touches that overlap or adjoin are one
+// crossing, so only one of them can be charged. The ray pays for the dearest choice of touches that
+// are all apart, and so a long touch never joins two others into one crossing.
 import ./decibels { Loss }
 
 part proofs/crossings, proofs/totals
@@ -7,40 +8,20 @@ part proofs/crossings, proofs/totals
 // A wall covers the positions `start..end` along a ray.
 pub data Touch { start: Int, end: Int, loss: Loss } where start < end
 
-pub spec fn is_covered(touches: [Touch], at: Int) -> Bool {
-  any touch in touches { touch.start <= at < touch.end }
-}
+// The greatest total of any touches that are all apart, and end by `at`.
+pub spec fn paid_by(touches: [Touch], at: Int) -> Int { dearest(touches, at, touches.size) }
 
-// The greatest loss that covers a position, or 0.
-pub spec fn heaviest(touches: [Touch], at: Int) -> Int {
-  claim result >= 0
-  claim every touch in touches {
-    if touch.start <= at < touch.end { touch.loss <= result }
-  }
-
-  claim result == 0
-    or any touch in touches { touch.start <= at < touch.end and touch.loss == result }
-
-  last = touches.last() else return 0
-  before = heaviest(touches[..touches.size - 1], at)
-  if last.start <= at < last.end { max(before, last.loss) } else { before }
-}
-
-// The greatest loss since the last position that nothing covers.
-pub spec fn charge_at(touches: [Touch], at: Int) -> Int {
-  decreases at - Int.min_value() + 1
+// The same, where the last one that's charged is among the first `count` in the list.
+spec fn dearest(touches: [Touch], at: Int, count: Int) -> Int {
+  require 0 <= count <= touches.size
+  decreases (at - Int.min_value() + 1, count)
   claim result >= 0
 
-  if at < Int.min_value() or not is_covered(touches, at) { return 0 }
-  max(charge_at(touches, at - 1), heaviest(touches, at))
-}
-
-// Walks the ray one position at a time, and pays whenever the crossing that it's in gets dearer.
-pub spec fn paid_by(touches: [Touch], at: Int) -> Int {
-  decreases at - Int.min_value() + 1
-
-  if at < Int.min_value() { return 0 }
-  paid_by(touches, at - 1) + max(charge_at(touches, at) - charge_at(touches, at - 1), 0)
+  if count == 0 { return 0 }
+  last = touches[count - 1]
+  others = dearest(touches, at, count - 1)
+  if last.end > at { return others }
+  max(others, dearest(touches, last.start - 1, touches.size) + last.loss)
 }
 
 pub spec fn all_meet(touches: [Touch]) -> Bool {
@@ -70,35 +51,23 @@ pub fn total_loss(touches: [Touch]) -> Int {
   }
 
   var sorted = copy touches
-  sorted.sort_by_int(touch => touch.start)
+  sorted.sort_by_int(touch => touch.end)
 
-  // The latest crossing ends at `reach`, and `charged` is the part of the total that's for it.
-  var total = 0, charged = 0, reach = Int.min_value()
-  spec var latest = Int.min_value()
+  // `totals[n]` is what the first n touches would cost by themselves.
+  var totals = List.filled(sorted.size + 1, 0)
   for index, touch in sorted {
-    // The walk has got as far as the latest start, and nothing that's left begins before that.
-    invariant is_swept(sorted[..index], latest, reach)
-    invariant total == paid_by(sorted[..index], latest)
-    invariant charged == charge_at(sorted[..index], latest)
+    invariant totals.size == sorted.size + 1
+    invariant every n in 0..=index { totals[n] == paid_by(sorted[..n], Int.max_value()) }
+    invariant every n in 0..=index { 0 <= totals[n] <= sorted[..index].sum(done => done.loss) }
 
-    invariant 0 <= charged <= total <= sorted[..index].sum(done => done.loss)
-    invariant if all_meet(sorted) {
-      total == charged and (total == 0 or any done in sorted { done.loss == total })
-    }
-
-    proof one_more(sorted[..index], touch, latest, reach)
-
-    if touch.start > reach { charged = 0 }
-    if touch.loss > charged {
-      total += touch.loss - charged
-      charged = touch.loss
-    }
-
-    reach = max(reach, touch.end)
-    spec latest = touch.start
+    apart = sorted[..index].partition_point(done => done.end < touch.start)
+    proof one_more(sorted[..index], touch, apart)
+    totals[index + 1] = max(totals[index], totals[apart] + touch.loss)
   }
 
-  proof after_the_last_start(sorted, latest, reach, Int.max_value())
-  proof same_cover_same_cost(sorted, touches, Int.max_value())
-  total
+  proof more_never_costs_less(sorted, Int.max_value(), touches, Int.max_value())
+  proof more_never_costs_less(touches, Int.max_value(), sorted, Int.max_value())
+  proof ends_with_a_touch(touches, Int.max_value())
+  proof if all_meet(touches) { one_crossing(touches) }
+  totals[sorted.size]
 }

@@ -11,29 +11,23 @@ test "touches that overlap or adjoin pay the greatest loss once" {
   expect total_loss([touch(0, 5, 3), touch(5, 9, 10)]) == 10
 }
 
-test "a long touch joins the short ones inside it" {
-  expect total_loss([touch(0, 20, 1), touch(2, 3, 5), touch(10, 11, 4)]) == 5
+test "a long touch doesn't join the short ones inside it" {
+  expect total_loss([touch(0, 20, 1), touch(2, 3, 5), touch(10, 11, 4)]) == 9
+  expect total_loss([touch(0, 20, 12), touch(2, 3, 5), touch(10, 11, 4)]) == 12
 }
 
 type Position = Int where 0 <= it < 20
 type Length = Int where 1 <= it <= 4
 
-test "matches painting each position and adding up the runs" (drawn: [(Position, Length, u8)]) {
-  var painted: List<Int?> = List.filled(24, none)
-  for (start, length, loss) in drawn {
-    for at in start..start + length { painted[at] = max(painted[at] else 0, Int(loss)) }
-  }
+// Tries each touch both charged and not, in the order given. Charging one rules out all that meet
+// it.
+fn dearest_choice(touches: [Touch]) -> Int {
+  first = touches.first() else return 0
+  apart = touches[1..].filter(other => other.end < first.start or first.end < other.start)
+  max(dearest_choice(touches[1..]), first.loss + dearest_choice(apart))
+}
 
-  var expected = 0, heaviest = 0
-  for paint in painted {
-    if paint is some(loss) {
-      heaviest = max(heaviest, loss)
-    } else {
-      expected += heaviest
-      heaviest = 0
-    }
-  }
-
+test "matches trying every choice of touches that are apart" (drawn: [(Position, Length, u8)]) {
   touches = drawn.map(((start, length, loss)) => touch(start, start + length, loss))
-  expect total_loss(touches) == expected
+  expect total_loss(touches) == dearest_choice(touches)
 }

@@ -30,6 +30,8 @@ pub proof fn only_walls_in_the_way_count(walls: [Wall], ray: Segment) {
 pub proof fn more_walls_never_cost_less(fewer: [Wall], more: [Wall], ray: Segment) {
   require fewer.size <= max_walls, more.size <= max_walls, every wall in fewer { more.has(wall) }
   claim loss_along(ray, fewer) <= loss_along(ray, more)
+
+  more_touches_no_less_loss(fewer, more, ray)
 }
 
 proof fn touches_add_up(walls: [Wall], ray: Segment) {

@@ -1,67 +1,78 @@
 part of crossings
 
-// Each position up to `last` that `a` covers, `b` covers too with the same loss.
-pub spec fn is_within(a: [Touch], b: [Touch], last: Int) -> Bool {
-  every touch in a {
-    every at in touch.start..min(touch.end, last + 1) { is_covered_by(b, at, touch.loss) }
+// What the ray pays as far as this touch, if it's charged.
+spec fn paid_with(touches: [Touch], last: Touch) -> Int {
+  paid_by(touches, last.start - 1) + last.loss
+}
+
+// The ray pays the most that any choice of a last touch would make it, or nothing.
+proof fn ends_with_a_touch(touches: [Touch], at: Int) {
+  spec paid = paid_by(touches, at)
+  claim every touch in touches {
+    if touch.end <= at { paid_with(touches, touch) <= paid }
+  }
+
+  claim paid == 0 or any touch in touches { touch.end <= at and paid_with(touches, touch) == paid }
+
+  dearest_is_the_greatest(touches, at, touches.size)
+}
+
+proof fn dearest_is_the_greatest(touches: [Touch], at: Int, count: Int) {
+  require 0 <= count <= touches.size
+  decreases count
+
+  spec paid = dearest(touches, at, count)
+  claim every i in 0..count {
+    if touches[i].end <= at { paid_with(touches, touches[i]) <= paid }
+  }
+
+  claim paid == 0 or any i in 0..count {
+    touches[i].end <= at and paid_with(touches, touches[i]) == paid
+  }
+
+  if count > 0 { dearest_is_the_greatest(touches, at, count - 1) }
+}
+
+spec fn last_charged(touches: [Touch], at: Int) -> Touch? {
+  touches.first_where(
+    touch => touch.end <= at and paid_with(touches, touch) == paid_by(touches, at)
+  )
+}
+
+// `b` has, by `b_at`, each touch that `a` has by `a_at`.
+pub proof fn more_never_costs_less(a: [Touch], a_at: Int, b: [Touch], b_at: Int) {
+  require every touch in a {
+    if touch.end <= a_at { b.has(touch) and touch.end <= b_at }
+  }
+
+  decreases a_at - Int.min_value() + 1
+  claim paid_by(a, a_at) <= paid_by(b, b_at)
+
+  ends_with_a_touch(a, a_at)
+  ends_with_a_touch(b, b_at)
+  if last_charged(a, a_at) is some(last) {
+    more_never_costs_less(a, last.start - 1, b, last.start - 1)
   }
 }
 
-pub spec fn is_covered_by(touches: [Touch], at: Int, loss: Int) -> Bool {
-  any touch in touches { touch.start <= at < touch.end and touch.loss == loss }
-}
-
-proof fn no_lighter(a: [Touch], b: [Touch], at: Int) {
-  require is_within(a, b, at)
-  claim if is_covered(a, at) { is_covered(b, at) }
-  claim heaviest(a, at) <= heaviest(b, at)
-
-  prove every touch in a {
-    if touch.start <= at < touch.end { is_covered_by(b, at, touch.loss) }
+// A touch that ends last is either left out, or charged after the ones that it's apart from.
+proof fn one_more(done: [Touch], next: Touch, apart: Int) {
+  require 0 <= apart <= done.size
+  require every i, touch in done {
+    touch.end <= next.end and (i < apart) == (touch.end < next.start)
   }
-}
 
-pub proof fn same_cover_same_cost(a: [Touch], b: [Touch], at: Int) {
-  require is_within(a, b, at), is_within(b, a, at)
-  decreases at - Int.min_value() + 1
-  claim charge_at(a, at) == charge_at(b, at) and paid_by(a, at) == paid_by(b, at)
-
-  if at >= Int.min_value() {
-    same_cover_same_cost(a, b, at - 1)
-    no_lighter(a, b, at)
-    no_lighter(b, a, at)
-  }
-}
-
-// No touch starts after `latest`, and the farthest of them ends at `reach`.
-spec fn is_swept(touches: [Touch], latest: Int, reach: Int) -> Bool {
-  Int.min_value() <= latest
-    and (every touch in touches { touch.start <= latest and touch.end <= reach })
-    and if touches.size == 0 {
-      reach == Int.min_value() and latest == reach
-    } else {
-      latest < reach and any touch in touches { touch.end == reach }
-    }
-}
-
-proof fn after_the_last_start(touches: [Touch], latest: Int, reach: Int, at: Int) {
-  require is_swept(touches, latest, reach), latest <= at
-  decreases at - latest
-  claim paid_by(touches, at) == paid_by(touches, latest)
-  claim charge_at(touches, at) == if at < reach { charge_at(touches, latest) } else { 0 }
-
-  if at > latest { after_the_last_start(touches, latest, reach, at - 1) }
-}
-
-proof fn one_more(done: [Touch], next: Touch, latest: Int, reach: Int) {
-  require is_swept(done, latest, reach), latest <= next.start
-
-  spec charged = if next.start > reach { 0 } else { charge_at(done, latest) }
-  claim is_swept(done + [next], next.start, max(reach, next.end))
-  claim charge_at(done + [next], next.start) == max(charged, next.loss)
-  claim paid_by(done + [next], next.start) == paid_by(done, latest) + max(next.loss - charged, 0)
+  spec end = Int.max_value()
+  claim paid_by(done + [next], end)
+    == max(paid_by(done, end), paid_by(done[..apart], end) + next.loss)
 
   spec all = done + [next]
-  same_cover_same_cost(done, all, next.start - 1)
-  if latest < next.start { after_the_last_start(done, latest, reach, next.start - 1) }
+  ends_with_a_touch(all, end)
+  ends_with_a_touch(done, end)
+  more_never_costs_less(done, end, all, end)
+  more_never_costs_less(done[..apart], end, all, next.start - 1)
+  more_never_costs_less(all, next.start - 1, done[..apart], end)
+  if last_charged(all, end) is some(last) {
+    more_never_costs_less(all, last.start - 1, done, last.start - 1)
+  }
 }

@@ -6,15 +6,18 @@ spec fn touches_no_more(a: [Wall], b: [Wall], ray: Segment) -> Bool {
   }
 }
 
-proof fn touches_are_within(a: [Wall], b: [Wall], ray: Segment) {
-  require touches_no_more(a, b, ray)
-  claim crossings.is_within(
+proof fn more_touches_no_less_loss(a: [Wall], b: [Wall], ray: Segment) {
+  require a.size <= max_walls, b.size <= max_walls, touches_no_more(a, b, ray)
+  claim loss_along(ray, a) <= loss_along(ray, b)
+
+  prove every wall in b { wall.touch(ray) returns _ } by { touches_if_in_the_way(wall, ray) }
+
+  crossings.more_never_costs_less(
     a.filter_map(wall => wall.touch(ray)),
+    Int.max_value(),
     b.filter_map(wall => wall.touch(ray)),
     Int.max_value(),
   )
-
-  prove every wall in b { wall.touch(ray) returns _ } by { touches_if_in_the_way(wall, ray) }
 }
 
 proof fn same_touches_same_loss(a: [Wall], b: [Wall], ray: Segment) {
@@ -22,13 +25,8 @@ proof fn same_touches_same_loss(a: [Wall], b: [Wall], ray: Segment) {
   require touches_no_more(a, b, ray), touches_no_more(b, a, ray)
   claim loss_along(ray, a) == loss_along(ray, b)
 
-  touches_are_within(a, b, ray)
-  touches_are_within(b, a, ray)  // Each list covers all that the other does.
-  crossings.same_cover_same_cost(
-    a.filter_map(wall => wall.touch(ray)),
-    b.filter_map(wall => wall.touch(ray)),
-    Int.max_value(),
-  )
+  more_touches_no_less_loss(a, b, ray)
+  more_touches_no_less_loss(b, a, ray)
 }
 
 pub proof fn order_is_ignored(a: [Wall], b: [Wall], ray: Segment) {

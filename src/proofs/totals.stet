@@ -8,54 +8,33 @@ pub spec fn is_union(all: [Touch], a: [Touch], b: [Touch]) -> Bool {
     and every touch in b { all.has(touch) }
 }
 
-proof fn cover_of_union(all: [Touch], a: [Touch], b: [Touch], at: Int) {
-  require is_union(all, a, b)
-  claim is_covered(all, at) == (is_covered(a, at) or is_covered(b, at))
-  claim heaviest(all, at) == max(heaviest(a, at), heaviest(b, at))
-}
-
 pub proof fn a_union_costs_no_more(all: [Touch], a: [Touch], b: [Touch], at: Int) {
   require is_union(all, a, b)
   decreases at - Int.min_value() + 1
   claim paid_by(all, at) <= paid_by(a, at) + paid_by(b, at)
-  claim charge_at(all, at) >= max(charge_at(a, at), charge_at(b, at))
 
-  if at >= Int.min_value() {
-    a_union_costs_no_more(all, a, b, at - 1)
-    cover_of_union(all, a, b, at)
+  ends_with_a_touch(all, at)
+  ends_with_a_touch(a, at)
+  ends_with_a_touch(b, at)
+  if last_charged(all, at) is some(last) {
+    a_union_costs_no_more(all, a, b, last.start - 1)
+    more_never_costs_less(a, last.start - 1, a, at)
+    more_never_costs_less(b, last.start - 1, b, at)
   }
 }
 
-proof fn a_gap_adds_up(all: [Touch], a: [Touch], b: [Touch], gap: Int, at: Int) {
-  require is_union(all, a, b)
-  require every touch in a { touch.end <= gap }, every touch in b { gap < touch.start }
-  decreases at - Int.min_value() + 1
-  claim paid_by(all, at) == paid_by(a, at) + paid_by(b, at)
-  claim charge_at(all, at) == charge_at(a, at) + charge_at(b, at)
+// Touches that all meet cost the greatest of their losses.
+pub proof fn one_crossing(touches: [Touch]) {
+  require all_meet(touches)
 
-  if at >= Int.min_value() {
-    a_gap_adds_up(all, a, b, gap, at - 1)
-    cover_of_union(all, a, b, at)
+  spec paid = paid_by(touches, Int.max_value())
+  claim every touch in touches { touch.loss <= paid }
+  claim paid == 0 or any touch in touches { touch.loss == paid }
 
-    // At each step, one side of the gap has no crossing under way.
-    prove if at <= gap { charge_at(b, at) == 0 } else { charge_at(a, at - 1) == 0 }
+  ends_with_a_touch(touches, Int.max_value())
+  if last_charged(touches, Int.max_value()) is some(last) {
+    ends_with_a_touch(touches, last.start - 1)
   }
-}
-
-pub proof fn one_crossing(touches: [Touch], loss: Int, at: Int) {
-  require all_meet(touches), loss >= 0, every touch in touches { touch.loss <= loss }
-  decreases at - Int.min_value() + 1
-  claim charge_at(touches, at) <= paid_by(touches, at) <= loss
-  claim every touch in touches {
-    if touch.start <= at { touch.loss <= paid_by(touches, at) }
-  }
-
-  claim if every touch in touches { at < touch.start } { paid_by(touches, at) == 0 }
-  claim if any touch in touches { at < touch.end } {
-    paid_by(touches, at) == charge_at(touches, at)
-  }
-
-  if at >= Int.min_value() { one_crossing(touches, loss, at - 1) }
 }
 
 // A stretch of a ray, and the greatest loss in it.
@@ -97,7 +76,13 @@ pub proof fn each_span_pays_once(touches: [Touch], spans: [Span]) {
     spec latest = touches.filter(touch => is_inside(touch, last))
 
     each_span_pays_once(earlier, others)
-    one_crossing(latest, last.loss, Int.max_value())
-    a_gap_adds_up(touches, earlier, latest, last.start - 1, Int.max_value())
+    one_crossing(latest)
+    a_union_costs_no_more(touches, earlier, latest, Int.max_value())
+
+    // The span's dearest touch can be charged after all the earlier ones.
+    ends_with_a_touch(touches, Int.max_value())
+    if latest.first_where(touch => touch.loss == last.loss) is some(touch) {
+      more_never_costs_less(earlier, Int.max_value(), touches, touch.start - 1)
+    }
   }
 }
