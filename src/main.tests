@@ -34,6 +34,24 @@ test "the diagonal pays once for a room's corner, however the room is drawn" wit
   with_tool(() => { expect map_with(room) == CommandResult { stdout: map } })
 }
 
+test "a step of many decimals still reaches a far corner's ray" with scenarios {
+  // The last spot is at (40, 0), and its ray grazes the corner.
+  plan = """
+    grid 0 0 40 0 0.03333333333333333
+    noise -95
+    loss-at-1m 40
+    loss-per-decade 30
+    transmitter 38 2 20 1
+    wall 39.5 0.5 35 0.5 10
+    wall 39.5 0.5 39.5 -5 10
+    """
+  with_tool(() => {
+    last_column =
+      run_command("", input: plan).stdout.lines().map(row => "{row.cut_last(',').1 else ""}")
+    expect last_column == ["40", "51.45"]
+  })
+}
+
 test "a second transmitter interferes only on the same channel" with scenarios {
   with_tool(() => {
     expect map_with("transmitter 10 0 20 1").stdout.ends_with("\n0,20.00,0.00,20.00\n")
