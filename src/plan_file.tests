@@ -1,3 +1,5 @@
+import random
+
 const smallest = """
   grid 4 0 0 2 0.5
   noise -95
@@ -84,4 +86,21 @@ test "a damaged plan is refused, or gives a finite ratio" (position: u16, new_by
   if new_byte is some(byte) { input[index] = byte } else { input.truncate(index) }
   plan = parse(input) catch _ { return }
   expect plan.ratio_at(Point { x: 0, y: 0 }).is_finite()
+}
+
+test "a step that divides the area evenly puts every spot in place, edge to edge" (seed: u64) {
+  var rng = random.new(seed)
+  low = rng.between(-1_000_000_000, 1_000_000_000)
+  width = rng.between(10_000, Int(10).pow(rng.between(5, 11)))
+  steps = rng.between(1, 5000)
+  (from, to) = (F64(low) / 1e6, F64(low + width) / 1e6)
+  step = F64(width) / 1e6 / F64(steps)
+  grid = parse(smallest.replace("4 0 0 2 0.5", "{from} {from} {to} {to} {step}")).grid
+  for axis in [grid.x, grid.y] {
+    expect axis.count() == steps + 1 and axis.at(steps) == low + width
+    for index in 0..steps {
+      // It's less than a micrometer from `width * index / steps` along.
+      expect ((axis.at(index) - low) * steps - width * index).abs() < steps
+    }
+  }
 }
