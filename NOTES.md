@@ -24,11 +24,13 @@
 ## Other rules
 - If several transmitters tie for strongest, the spot shows the worst of their ratios.
 - Channels are whole numbers from 0 up, and only equal numbers interfere. Neighbors don't overlap.
-- Numbers are rounded to six decimals as they're read, and ratios to two as they're printed.
+- Numbers are rounded to six decimals as they're read, and ratios to two as they're printed. The step
+  keeps twelve, and each spot is then rounded to six.
 - So that the arithmetic is exact, a coordinate or a step is at most 1,000,000 m either way, and a
   power or a loss at most 10,000 dB. A loss can't be negative, and a step is at least a micrometer.
   So that their losses can be added up, a plan has at most 900 million walls.
-- The grid includes its far edge only if a step lands on it. Walls and transmitters may be outside it.
+- The grid includes its far edge only if a spot is rounded to it. Walls and transmitters may be
+  outside it.
 - The grid's step is taken as written. With 0.3333 for a third, spots drift further out at each step.
 - A wall's loss is the same at any angle. Two walls that a ray meets within about 0.2 mm of each other
   are one crossing, and that distance is greater at a shallow angle. The ray pays for the dearest

@@ -38,7 +38,8 @@ Nearer than a meter, d counts as 1.
 - **A wall that the transmitter or the spot is on** is free, on both sides. To have it shield one
   side, put the transmitter a centimeter to the other.
 - **Rounding error** of up to 0.1 mm on each axis is forgiven in all of those. That's the wall's
-  error and the ray's together, so it covers a plan whose coordinates all have four decimals.
+  error and the ray's together, so it covers a plan whose coordinates all have four decimals. But an
+  error in STEP adds up from spot to spot, so write a step such as a third with twelve decimals.
 
 Time grows with spots × transmitters × walls. 40,000 spots, 40 transmitters and 1,250 walls take
 about 5 seconds on four cores.

@@ -16,11 +16,10 @@ table Keyword | word: Str         | operands: Str {
   wall        | "wall"            | "X1 Y1 X2 Y2 DB"
 }
 
-// Meters and decibels are both kept in millionths. The range is tested before rounding.
-fn read_millionths(word: Str, what: Str, low: Int, high: Int) -> Int {
-  require -geometry.max_coordinate <= low <= high <= geometry.max_coordinate
+// A number of meters or decibels, in millionths. Its range is tested before any rounding.
+fn read_unrounded(word: Str, what: Str, low: Int, high: Int) -> F64 {
   claim never panics
-  claim if succeeds { low <= result <= high }
+  claim if succeeds { F64(low) <= result <= F64(high) }
 
   number = word.to_float() else fail Mistake { message: "{what} must be a number, not '{word}'" }
   millionths = number * 1e6
@@ -29,6 +28,15 @@ fn read_millionths(word: Str, what: Str, low: Int, high: Int) -> Int {
     fail Mistake { message: "{what} must be from {range}, not {word}" }
   }
 
+  millionths
+}
+
+fn read_millionths(word: Str, what: Str, low: Int, high: Int) -> Int {
+  require -geometry.max_coordinate <= low <= high <= geometry.max_coordinate
+  claim never panics
+  claim if succeeds { low <= result <= high }
+
+  millionths = read_unrounded(word, what, low, high)
   prove -2e12 <= millionths <= 2e12
   millionths.round().to_int() else panic("a number in range is finite")
 }
@@ -38,7 +46,9 @@ fn read_coordinate(word: Str) -> Coordinate {
 }
 
 fn read_step(word: Str) -> Step {
-  read_millionths(word, "the step", 1, geometry.max_coordinate)
+  micrometers = read_unrounded(word, "the step", 1, geometry.max_coordinate)
+  picometers = micrometers * F64(plans.picometers_per_micrometer)
+  picometers.round().to_int() else panic("a number in range is finite")
 }
 
 fn read_level(word: Str) -> Level {

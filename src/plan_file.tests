@@ -16,8 +16,8 @@ fn mistake_in(text: Str) -> Text {
 test "every kind of line is read" {
   expect parse("{smallest}\nwall 0.30000000000000004 1e1 -0.6666666 +2 3.5") == Plan {
     grid: Grid {
-      x: Axis { low: 0, high: 4_000_000, step: 500_000 },
-      y: Axis { low: 0, high: 2_000_000, step: 500_000 },
+      x: Axis { low: 0, high: 4_000_000, step: 500_000_000_000 },
+      y: Axis { low: 0, high: 2_000_000, step: 500_000_000_000 },
     },
     noise: -95_000_000,
     path_loss: PathLoss { at_one_meter: 40_000_000, per_decade: 30_500_000 },

@@ -8,22 +8,38 @@ part proofs/plans
 
 pub data Transmitter { spot: Point, power: Level, channel: Channel }
 
-pub type Step = Coordinate where it > 0
+pub const picometers_per_micrometer = 1_000_000
 
-// The coordinates that are sampled: `low`, and each step after it that doesn't pass `high`.
+// A step is in picometers, since any error in it is added again for each spot.
+pub type Step = Int
+  where picometers_per_micrometer <= it <= geometry.max_coordinate * picometers_per_micrometer
+
+// The coordinates that are sampled: `low`, and each step after it that doesn't pass `high` once
+// it's rounded to a micrometer.
 pub data Axis { low: Coordinate, high: Coordinate, step: Step } where low <= high
 
-pub fn Axis.count(self) -> Int { (@high - @low) / @step + 1 }
+const half_micrometer = picometers_per_micrometer / 2
+
+pub fn Axis.count(self) -> Int {
+  // Only the last sample has no room for another after it.
+  spec room = (@high - @low) * picometers_per_micrometer + half_micrometer
+  claim (result - 1) * @step < room <= result * @step
+
+  ((@high - @low) * picometers_per_micrometer + half_micrometer - 1) / @step + 1
+}
 
 pub fn Axis.at(self, index: Int) -> Coordinate {
   proved require 0 <= index < @count()
   claim never panics
 
-  // The samples stay inside the area, and only the last has no room for another after it.
-  claim @low <= result <= @high
-  claim (index == @count() - 1) == (result + @step > @high)
+  // However far along a sample is, it's within half a micrometer of its place.
+  spec place = @low * picometers_per_micrometer + index * @step
+  claim (result * picometers_per_micrometer - place).abs() <= half_micrometer
 
-  @low + index * @step
+  // The samples stay inside the area.
+  claim @low <= result <= @high
+
+  @low + (index * @step + half_micrometer) / picometers_per_micrometer
 }
 
 pub data Grid { x: Axis, y: Axis }

@@ -3,14 +3,14 @@ const decibel = decibels.units_per_decibel
 fn point(x: Int, y: Int) -> Point { Point { x: x * 1_000_000, y: y * 1_000_000 } }
 
 test "an axis includes its end only if a step lands on it" {
-  exact = Axis { low: -10, high: 20, step: 10 }
+  exact = Axis { low: -10, high: 20, step: 10 * picometers_per_micrometer }
   expect exact.count() == 4 and exact.at(0) == -10 and exact.at(3) == 20
   expect Axis { ..exact, high: 19 }.count() == 3
   expect Axis { ..exact, high: -10 }.count() == 1
 }
 
 test "a wall weakens the signal on one side and the interference on the other" {
-  origin = Axis { low: 0, high: 0, step: 1 }
+  origin = Axis { low: 0, high: 0, step: picometers_per_micrometer }
   plan = Plan {
     grid: Grid { x: origin, y: origin },
     noise: -200 * decibel,
