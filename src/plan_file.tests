@@ -41,6 +41,10 @@ test "comments, spacing, line order and a Windows editor's habits change nothing
   expect parse(concat(["\u{feff}# caf", [0xe9], "\r\n", lines])) == parse(smallest)
 }
 
+test "a comment ends at a carriage return, and doesn't swallow the walls after it" {
+  expect parse("{smallest}\n# walls\rwall 2 -1 2 1 10\rwall 3 -1 3 1 10\r").walls.size == 2
+}
+
 test "a mistake is reported with its line" {
   (line, message) = each(
     ("wall 0 0 1 1", "expected 'wall X1 Y1 X2 Y2 DB'"),
