@@ -45,6 +45,18 @@ test "a comment ends at a carriage return, and doesn't swallow the walls after i
   expect parse("{smallest}\n# walls\rwall 2 -1 2 1 10\rwall 3 -1 3 1 10\r").walls.size == 2
 }
 
+test "any mix of line endings and comments gives the same plan and line numbers" (seed: u64) {
+  var rng = random.new(seed), text = ""
+  endings: List<Text> = ["\n", "\r\n", "\r"]
+  plain = "{smallest}\nwall 2 -1 2 1 10\n# a note\nwall 3 -1 3 1 10"
+  for line in plain.lines() {
+    text.add("{line}{if rng.chance(0.5) { " # note" } else { "" }}{endings[rng.below(3)]}")
+  }
+
+  expect mistake_in("{text}door").starts_with("line 9: 'door' ")
+  expect parse(text) == parse(plain)
+}
+
 test "a mistake is reported with its line" {
   (line, message) = each(
     ("wall 0 0 1 1", "expected 'wall X1 Y1 X2 Y2 DB'"),
