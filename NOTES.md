@@ -36,4 +36,5 @@
   are one crossing, and that distance is greater at a shallow angle. The ray pays for the dearest
   choice of walls of which no two are one crossing.
 - A wall with no length is accepted, and blocks nothing.
+- A line, and so a comment, ends with LF, CR LF or CR alone.
 - Only a plan's first mistake is reported.

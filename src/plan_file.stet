@@ -142,6 +142,9 @@ fn Draft.finish(take self, wall_limit: WallCount = max_walls) -> Plan {
   Plan { grid, noise, path_loss, transmitters: @transmitters, walls: @walls }
 }
 
+// A line ends with LF, CR LF or CR alone, as an editor would show it.
+fn split_lines(text: Str) -> List<Str> { text.lines().flat_map(line => line.split('\r').list()) }
+
 // Bytes that aren't UTF-8 do no harm in a comment, and are a mistake anywhere else.
 pub fn parse(contents: [u8]) -> Plan {
   claim never panics
@@ -152,7 +155,7 @@ pub fn parse(contents: [u8]) -> Plan {
 
   text = contents.utf8_lossy()
   var draft = Draft {}
-  for index, line in text.trim_prefix("\u{feff}").lines() {
+  for index, line in split_lines(text.trim_prefix("\u{feff}")) {
     draft.add_line(line) catch mistake {
       fail Mistake { message: "line {index + 1}: {mistake.message}" }
     }
