@@ -40,12 +40,15 @@ Nearer than a meter, d counts as 1.
 - **Rounding error** of up to 0.1 mm on each axis is forgiven in all of those. That's the wall's
   error and the ray's together, so it covers a plan whose coordinates all have four decimals. But an
   error in STEP adds up from spot to spot, so write a step such as a third with twelve decimals.
+- **A joint in a slanted wall** should have six decimals. Rounding it bends the wall, and with four
+  that occasionally changes a few spots.
 
 Time grows with spots × transmitters × walls. 40,000 spots, 40 transmitters and 1,250 walls take
 about 5 seconds on four cores.
 
 ## What's proved
-These hold for the plan as it has been read, in whole micrometers. "Within 0.1 mm" is on each axis.
+These hold for the plan as it has been read, with its places in whole micrometers. "Within 0.1 mm" is
+on each axis.
 
 **Every spot gets a ratio.** Reading any input ends in a plan or a message. For every plan and every
 spot, the calculation ends in a finite ratio that can be printed. That takes enough memory, and a
@@ -67,9 +70,9 @@ rest is about those finished calculations.
   loss at each. Two places are separate if, between them, two micrometers of the ray are over 0.1 mm
   from their walls' lines. A centimeter between them is enough, unless the ray meets a wall at under
   5 degrees. With any other walls added, the ray still pays at least that sum.
-- With four decimals in every coordinate, a wall that was meant to meet a ray still passes within
-  0.1 mm of that same point. So a corner is still a corner, and a wall that the transmitter or the
-  spot was meant to be on is still free.
+- If a wall, a transmitter and a spot are each right to four decimals, a wall that was meant to meet
+  the ray still passes within 0.1 mm of that same point. So a corner is still a corner, and a wall
+  that the transmitter or the spot was meant to be on is still free.
 
 **The ratio**
 - Each transmitter gives one signal: its power, less the loss over distance and the walls' loss.
@@ -87,6 +90,7 @@ line ends in exit code 1, with a message.
   that uses milliwatts and exact fractions.
 - The distance and its loss, and the accuracy of the sum of powers.
 - Redrawing a slanted wall at a joint that had to be rounded, and a ray along a rounded wall. Those
-  are compared with exact fractions, at four decimals and with the whole 0.1 mm of error.
+  are compared with exact fractions, at four decimals and with the whole 0.1 mm of error. Their rays
+  either meet a corner or miss it clearly, and one that misses by about 0.1 mm can go either way.
 - What each line of a plan means, and which lines are mistakes.
 - Laying out the grid and writing the CSV.
