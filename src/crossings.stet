@@ -56,7 +56,6 @@ pub fn total_loss(touches: [Touch]) -> Int {
   // `totals[n]` is what the first n touches would cost by themselves.
   var totals = List.filled(sorted.size + 1, 0)
   for index, touch in sorted {
-    invariant totals.size == sorted.size + 1
     invariant every n in 0..=index { totals[n] == paid_by(sorted[..n], Int.max_value()) }
     invariant every n in 0..=index { 0 <= totals[n] <= sorted[..index].sum(done => done.loss) }
 

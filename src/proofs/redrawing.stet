@@ -10,8 +10,6 @@ proof fn more_touches_no_less_loss(a: [Wall], b: [Wall], ray: Segment) {
   require a.size <= max_walls, b.size <= max_walls, touches_no_more(a, b, ray)
   claim loss_along(ray, a) <= loss_along(ray, b)
 
-  prove every wall in b { wall.touch(ray) returns _ } by { touches_if_in_the_way(wall, ray) }
-
   crossings.more_never_costs_less(
     a.filter_map(wall => wall.touch(ray)),
     Int.max_value(),
@@ -26,7 +24,7 @@ proof fn same_touches_same_loss(a: [Wall], b: [Wall], ray: Segment) {
   claim loss_along(ray, a) == loss_along(ray, b)
 
   more_touches_no_less_loss(a, b, ray)
-  more_touches_no_less_loss(b, a, ray)
+  more_touches_no_less_loss(b, a, ray)  // Each list has all the touches of the other.
 }
 
 pub proof fn order_is_ignored(a: [Wall], b: [Wall], ray: Segment) {
@@ -295,7 +293,6 @@ pub proof fn cutting_is_ignored(before: [Wall], after: [Wall], cut: Cut, ray: Se
   pieces_touch_as_the_whole(cut.whole, first, second, cut.joint, ray)
   prove cut.whole.touch(ray) returns _
   prove first.touch(ray) returns _ and second.touch(ray) returns _
-  prove cut.first.touch(ray) returns _ and cut.second.touch(ray) returns _
 
   // So both plans have the same touches.
   pieces_stand_in(before, after, cut, ray)
