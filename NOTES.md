@@ -1,38 +1,26 @@
 # Notes
 
 ## Open questions
-- **How much rounding error should be forgiven?** SPEC.md gives no figure. The program forgives
-  0.1 mm on each axis between a wall and a ray, which covers coordinates written with four decimals
-  or more, as each is then out by 0.05 mm at most. If the wall and the transmitter are both out by
-  0.1 mm, or the plan is rounded to the millimeter, walls that were meant to meet may count as apart.
-  The ray from (0, 0) to (9, 3) pays once for grazing a corner at (1, 0.3333), but twice at
-  (1, 0.333). A wider tolerance would forgive millimeters, and join walls that are that close.
-- **Is a joint that was rounded off a slanted wall still "the same wall"?** The program says no, so
-  rule 1 has an exception. The joint bends the wall, which matters to a ray that passes about 0.1 mm
-  from it, or to a transmitter or a spot that's about that far from it. On maps of 10,000 spots, a
-  joint with four decimals changed up to three spots, by the wall's whole loss, in 8 plans of 600.
-  Six decimals changed none. Three can move a wall off a transmitter that's on it, which changes much
-  of the map. The alternative is to straighten such joints first, and so real slight bends too.
-- **Should a wall that's almost along a ray always be added to the walls that cross the ray?** It
-  counts as one crossing with any that are met within 0.1 mm of its line, even past its end, since
-  that's what makes its pieces cost the same as the whole. On the ray along y = 5, `wall 22 5.0001 24
-  5.0002 10` and `wall 19 0 19 10 12` cost 12 dB and not 22. At most the grazed wall's loss is left
-  out, as it would be if the ray ran right along it.
-- **What should a spot that's exactly on a wall show?** The wall is free there, so it doesn't shield
-  the spot from either side. Midway between two equal transmitters, a 12 dB wall has 12 dB on both
-  sides and 0 dB on it. A grid that lands on walls shows that as a line. It could show a side instead.
+None.
 
 ## Rules that must always hold
-1. Redrawing a wall as two joined pieces never changes the map.
-2. Reordering the walls never changes the map.
+1. Redrawing a wall as two joined pieces never changes the map, the report or the channels chosen.
+   A joint that was rounded off the wall makes it another wall.
+2. Reordering the walls never changes any of those.
 3. A ray through a corner that walls share pays for one crossing, despite rounding error.
 4. A signal never gets through a wall for free, and never pays for a wall that isn't in its way.
 5. Each spot compares its strongest transmitter with the others on that channel plus the noise, and
    those are added as linear powers, never as decibels.
-6. A plan with a mistake in it gets a message and no map.
+6. A plan with a mistake in it gets a message and no other output.
 7. Walls that a ray crosses at clearly separate places are each paid for, and adding a wall never
    lowers a ray's loss.
 8. Every plan that's accepted gets a finite ratio at every spot.
+9. Choosing channels never makes a plan worse. If each transmitter was already fixed or on a listed
+   channel, the plan comes back either with more usable spots or exactly as it was.
+10. Choosing changes only the channel numbers of transmitters that aren't fixed, and leaves each of
+    those on a listed channel.
+11. The report agrees with the map: every spot is counted once, and the usable ones are just those
+    that the map shows at or above the threshold.
 
 ## Other rules
 - If several transmitters tie for strongest, the spot shows the worst of their ratios.
@@ -51,3 +39,11 @@
 - A wall with no length is accepted, and blocks nothing.
 - A line, and so a comment, ends with LF, CR LF or CR alone.
 - Only a plan's first mistake is reported.
+- The threshold isn't rounded to two decimals, so `usable 20.001` needs a spot that shows 20.01.
+- Channels are compared as numbers, so `--channels 1,01` is a repeat. The report, and a channel that's
+  rewritten, have no leading zeros.
+- The possible choices number the listed channels to the power of the transmitters that aren't fixed.
+  Beyond 100,000 the search starts from the plan's own channels, with the lowest listed one in place
+  of any that isn't listed.
+- The limit of 20 million counts fixed transmitters too, and applies with `--report` beside
+  `--channels`.

@@ -34,14 +34,20 @@ Nearer than a meter, d counts as 1.
   that the ray only grazes, a wall's free end, and a wall that's drawn twice.
 - **A ray along a wall** doesn't pay for that wall, but does pay for the walls that meet it.
 - **A ray that's almost along a wall** pays for that wall, or for the walls that cross it while it's
-  within 0.1 mm of that wall's line, whichever is more.
+  within 0.1 mm of that wall's line, whichever is more. That goes on past the wall's ends, so on the
+  ray along y = 5, `wall 22 5.0001 24 5.0002 10` and `wall 19 0 19 10 12` cost 12 dB and not 22.
 - **A wall that the transmitter or the spot is on** is free, on both sides. To have it shield one
   side, put the transmitter a centimeter to the other.
+- **A spot on a wall may show less than either side,** since the wall shields it from neither. Midway
+  between two equal transmitters, a 12 dB wall has 12 dB on both sides and 0 dB on it.
 - **Rounding error** of up to 0.1 mm on each axis is forgiven in all of those. That's the wall's
   error and the ray's together, so it covers a plan whose coordinates all have four decimals. But an
   error in STEP adds up from spot to spot, so write a step such as a third with twelve decimals.
+- **A plan that's rounded to the millimeter may pay twice for a corner.** The ray from (0, 0) to
+  (9, 3) pays once for grazing a corner at (1, 0.3333), but twice at (1, 0.333).
 - **A joint in a slanted wall** should have six decimals. Rounding it bends the wall, and with four
-  that occasionally changes a few spots.
+  that occasionally changes a few spots by the wall's whole loss. With three, it can move the wall
+  off a transmitter that's on it, which changes much of the map.
 
 Time grows with spots × transmitters × walls. 40,000 spots, 40 transmitters and 1,250 walls take
 about 5 seconds on four cores.
