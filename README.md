@@ -24,8 +24,9 @@ Each line has one item, in any order, and `#` starts a comment. Lengths are in m
 | `noise DBM` | The background noise | one |
 | `loss-at-1m DB` | The loss at one meter | one |
 | `loss-per-decade DB` | The loss for each tenfold increase in distance | one |
-| `transmitter X Y DBM CHANNEL` | A transmitter's place, power and channel number | one or more |
+| `transmitter X Y DBM CHANNEL [fixed]` | A transmitter's place, power and channel number. With `fixed`, its channel is never changed | one or more |
 | `wall X1 Y1 X2 Y2 DB` | A straight wall, and the loss for crossing it | any number |
+| `usable DB` | The least ratio that's usable, which is otherwise 20 | at most one |
 
 At d meters, a signal is `power - loss-at-1m - loss-per-decade × log10(d) - the walls crossed`.
 Nearer than a meter, d counts as 1.

@@ -8,12 +8,13 @@ import ./plan_file
 //
 // The plan has one item on each line, with lengths in meters:
 //
-//   grid X1 Y1 X2 Y2 STEP        the area to map
-//   noise DBM                    the background noise
-//   loss-at-1m DB                the loss at one meter
-//   loss-per-decade DB           the loss for each tenfold increase in distance
-//   transmitter X Y DBM CHANNEL  one or more
-//   wall X1 Y1 X2 Y2 DB          any number
+//   grid X1 Y1 X2 Y2 STEP                the area to map
+//   noise DBM                            the background noise
+//   loss-at-1m DB                        the loss at one meter
+//   loss-per-decade DB                   the loss for each tenfold increase in distance
+//   transmitter X Y DBM CHANNEL [fixed]  one or more, and a fixed one keeps its channel
+//   wall X1 Y1 X2 Y2 DB                  any number
+//   usable DB                            the least usable ratio, or 20 if there's no such line
 data Options {
   plan: cli.FileOrDash?,  // the floor plan, or standard input if there's none
 }

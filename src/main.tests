@@ -109,3 +109,25 @@ test "a plan with every number at its limit gets a map" with scenarios {
     expect run_command("", input: plan) == CommandResult { stdout: map }
   })
 }
+
+const four_radios = """
+  grid 0 0 50 0 5
+  noise -80
+  loss-at-1m 40
+  loss-per-decade 30
+  usable 24.72
+  transmitter 0 0 20 6
+  transmitter 20 0 20 1
+  transmitter 12.50 8 -10 1
+  transmitter -15 0 10 11 fixed
+  wall 42 -5 42 5 6
+  """
+
+test "neither the threshold nor a fixed transmitter changes the map" with scenarios {
+  plan = four_radios.replace(each("usable 24.72", "fixed", "neither"), "")
+  map = "y/x,0,5,10,15,20,25,30,35,40,45,50\n"
+    + "0,60.00,39.03,25.69,34.72,57.55,37.87,29.43,24.41,20.79,12.03,9.67\n"
+  with_tool(() => {
+    expect run_command("", input: plan) == CommandResult { stdout: map }
+  })
+}

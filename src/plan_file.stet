@@ -12,8 +12,9 @@ table Keyword | word: Str         | operands: Str {
   noise       | "noise"           | "DBM"
   loss_at_1m  | "loss-at-1m"      | "DB"
   per_decade  | "loss-per-decade" | "DB"
-  transmitter | "transmitter"     | "X Y DBM CHANNEL"
+  transmitter | "transmitter"     | "X Y DBM CHANNEL [fixed]"
   wall        | "wall"            | "X1 Y1 X2 Y2 DB"
+  usable      | "usable"          | "DB"
 }
 
 // A number of meters or decibels, in millionths. Its range is tested before any rounding.
@@ -51,8 +52,8 @@ fn read_step(word: Str) -> Step {
   picometers.round().to_int() else panic("a number in range is finite")
 }
 
-fn read_level(word: Str) -> Level {
-  read_millionths(word, "a power", -decibels.max_level, decibels.max_level)
+fn read_level(word: Str, what: Str = "a power") -> Level {
+  read_millionths(word, what, -decibels.max_level, decibels.max_level)
 }
 
 fn read_loss(word: Str) -> Loss { read_millionths(word, "a loss", 0, decibels.max_level) }
@@ -74,6 +75,7 @@ fn grid_between(a: Point, b: Point, step: Step) -> Grid {
 type Draft {
   grid: Grid? = none,
   noise: Level? = none,
+  threshold: Level? = none,
   at_one_meter: Loss? = none,
   per_decade: Loss? = none,
   transmitters: List<Transmitter> = [],
@@ -95,13 +97,17 @@ fn Draft.add(edit self, keyword: Keyword, operands: [Str]) {
       set_once(edit @grid, grid, keyword)
     }
     (:noise, [level]) => set_once(edit @noise, read_level(level), keyword)
+    (:usable, [ratio]) => set_once(edit @threshold, read_level(ratio, "a ratio"), keyword)
     (:loss_at_1m, [loss]) => set_once(edit @at_one_meter, read_loss(loss), keyword)
     (:per_decade, [loss]) => set_once(edit @per_decade, read_loss(loss), keyword)
-    (:transmitter, [x, y, power, channel]) => @transmitters.push(Transmitter {
-      spot: read_point(x, y),
-      power: read_level(power),
-      channel: read_channel(channel),
-    })
+    (:transmitter, [x, y, power, channel] | [x, y, power, channel, "fixed"]) => {
+      @transmitters.push(Transmitter {
+        spot: read_point(x, y),
+        power: read_level(power),
+        channel: read_channel(channel),
+        is_fixed: operands.size == 5,
+      })
+    }
     (:wall, [x1, y1, x2, y2, loss]) => {
       line = Segment { from: read_point(x1, y1), to: read_point(x2, y2) }
       @walls.push(Wall { line, loss: read_loss(loss) })
@@ -139,7 +145,8 @@ fn Draft.finish(take self, wall_limit: WallCount = max_walls) -> Plan {
   }
 
   path_loss = PathLoss { at_one_meter, per_decade }
-  Plan { grid, noise, path_loss, transmitters: @transmitters, walls: @walls }
+  threshold = @threshold else plans.default_threshold
+  Plan { grid, noise, threshold, path_loss, transmitters: @transmitters, walls: @walls }
 }
 
 // A line ends with LF, CR LF or CR alone, as an editor would show it.

@@ -36,6 +36,19 @@ test "every kind of line is read" {
   }
 }
 
+test "the threshold is 20 dB, unless one line gives another" {
+  expect parse(smallest).threshold == 20_000_000
+  expect parse("{smallest}\nusable -2.505").threshold == -2_505_000
+  expect parse("{smallest}\nusable 10000").threshold == 10_000_000_000
+  expect mistake_in("{smallest}\nusable 20\nusable 20") == "line 7: there's already a usable line"
+}
+
+test "a transmitter is fixed if its line ends with that word" {
+  plan = parse("{smallest} # fixed\ntransmitter 1 -2 20 6 fixed# the landlord's")
+  expect not plan.transmitters[0].is_fixed
+  expect plan.transmitters[1] == Transmitter { ..plan.transmitters[0], is_fixed: true }
+}
+
 test "comments, spacing, line order and a Windows editor's habits change nothing" {
   lines = smallest.replace(" ", " \t").lines().reversed().join(" # note\r\n\r\n")
   expect parse(concat(["\u{feff}# caf", [0xe9], "\r\n", lines])) == parse(smallest)
@@ -73,7 +86,16 @@ test "a mistake is reported with its line" {
     ("noise -90", "there's already a noise line"),
     ("loss-at-1m 1", "there's already a loss-at-1m line"),
     ("loss-per-decade 1", "there's already a loss-per-decade line"),
-    ("door", "'door' isn't one of grid, noise, loss-at-1m, loss-per-decade, transmitter, wall"),
+    ("transmitter 0 0 20 1 stuck", "expected 'transmitter X Y DBM CHANNEL [fixed]'"),
+    ("transmitter 0 0 20 1 fixed fixed", "expected 'transmitter X Y DBM CHANNEL [fixed]'"),
+    ("transmitter 0 0 20 fixed", "'fixed' isn't a channel number"),
+    ("wall 0 0 1 1 3 fixed", "expected 'wall X1 Y1 X2 Y2 DB'"),
+    ("usable", "expected 'usable DB'"),
+    ("usable -10001", "a ratio must be from -10000 to 10000, not -10001"),
+    (
+      "door",
+      "'door' isn't one of grid, noise, loss-at-1m, loss-per-decade, transmitter, wall, usable",
+    ),
   )
   expect mistake_in("{smallest}\n\n{line}") == "line 7: {message}"
 }
@@ -91,7 +113,7 @@ test "a plan may have as many walls as the limit, and no more" {
   expect draft.finish(wall_limit: 1) fails Mistake { message: "the plan has more than 1 walls" }
 }
 
-test "nothing but the walls may be left out" {
+test "nothing but the walls and the threshold may be left out" {
   word = each("grid", "noise", "loss-at-1m", "loss-per-decade", "transmitter")
   expect mistake_in(smallest.replace(word, "#")).starts_with("the plan needs a line '{word} ")
 }

@@ -6,7 +6,7 @@ import ./walls { Wall, max_walls }
 
 part proofs/plans
 
-pub data Transmitter { spot: Point, power: Level, channel: Channel }
+pub data Transmitter { spot: Point, power: Level, channel: Channel, is_fixed: Bool = false }
 
 pub const picometers_per_micrometer = 1_000_000
 
@@ -44,9 +44,12 @@ pub fn Axis.at(self, index: Int) -> Coordinate {
 
 pub data Grid { x: Axis, y: Axis }
 
+pub const default_threshold = 20 * decibels.units_per_decibel
+
 pub data Plan {
   grid: Grid,
   noise: Level,
+  threshold: Level = default_threshold,  // the least ratio that's usable
   path_loss: PathLoss,
   transmitters: List<Transmitter>,
   walls: List<Wall>,
