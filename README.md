@@ -13,7 +13,7 @@ others on its channel plus the background noise.
 
 The map is CSV, in decibels, with x across the top and y down the side, greatest first. With no file
 or `-`, the plan is read from standard input. The exit code is 1 for a mistake in the plan, 2 for a
-wrong command line or a file that can't be read, and 3 if the map couldn't be written.
+wrong command line or a file that can't be read, and 3 if the output couldn't be written.
 
 ## The plan
 Each line has one item, in any order, and `#` starts a comment. Lengths are in meters.
@@ -52,6 +52,21 @@ Nearer than a meter, d counts as 1.
 
 Time grows with spots × transmitters × walls. 40,000 spots, 40 transmitters and 1,250 walls take
 about 5 seconds on four cores.
+
+## The report
+    $ tmp/signal-map --report examples/office.plan
+    x,y,channel,spots,usable,weak,jammed,percent
+    2,2,1,9,9,0,0,100.0
+    10,5,1,9,4,0,5,44.4
+    all,,,18,13,0,5,72.2
+
+A spot is *usable* if its ratio, rounded as on the map, is at least the plan's `usable`. Otherwise
+it's *weak* if it would fall short against the noise alone too, and *jammed* if it wouldn't. A spot
+on a wall counts like any other.
+
+Each transmitter's row counts the spots where it's strongest. A tied spot goes to the one whose
+rounded ratio is worst, and then to the first in the plan. The percent is the usable share, rounded
+down, and is empty if there are no spots.
 
 ## What's proved
 These hold for the plan as it has been read, with its places in whole micrometers. "Within 0.1 mm" is

@@ -15,6 +15,16 @@ pub type Received = Int where -9_100_000_000_000_000_000 <= it <= max_level
 
 pub fn from_units(units: Int) -> F64 { F64(units) / F64(units_per_decibel) }
 
+pub const units_per_hundredth = units_per_decibel / 100
+
+// A ratio as the map shows it, in hundredths of a decibel.
+pub fn hundredths(ratio: F64) -> Int {
+  require -1e14 <= ratio <= 1e14
+  claim never panics
+
+  (ratio * 100.0).round().to_int() else panic("a ratio is finite")
+}
+
 // The prover can't follow std's log10 and pow. So `decades_in` and `linear_share`, which make the
 // only calls of those, check that each answer is in its range. A calculation has no other panic.
 pub fn math_is_broken() -> never { panic("log10 or pow gave an impossible answer") }

@@ -3,6 +3,7 @@ import io
 import system
 import ./map_file
 import ./plan_file
+import ./report_file
 
 // Maps a floor plan's signal-to-interference ratio, in decibels, and prints it as CSV.
 //
@@ -17,6 +18,7 @@ import ./plan_file
 //   usable DB                            the least usable ratio, or 20 if there's no such line
 data Options {
   plan: cli.FileOrDash?,  // the floor plan, or standard input if there's none
+  report: Bool,  // count each transmitter's usable, weak and jammed spots, in place of the map
 }
 
 Options is cli.Cli { plan as "PLAN" }
@@ -29,9 +31,19 @@ fn report_error(exit_code: u8, message: Str) -> u8 {
   io.report(exit_code, "signal-map: {system.unquoted_line(message)}")
 }
 
+// Returns the exit code.
+fn print(what: Str, write: fn(fn([u8]) fails io.Error) fails io.Error) -> u8 {
+  io.with_stdout(add => write(add)) catch e {
+    return report_error(3, "the {what} is incomplete: {e}")
+  }
+
+  0
+}
+
 fn main() -> u8 {
-  // No map is begun until the whole plan has been accepted.
+  // No output is begun until the whole plan has been accepted.
   claim before map_file.write(_, _) { plan_file.parse returned _ }
+  claim before report_file.write(_, _) { plan_file.parse returned _ }
 
   // A plan that's refused gets exit code 1 and a message.
   claim plan_file.parse never failed or (result == 1 and report_error called)
@@ -39,9 +51,6 @@ fn main() -> u8 {
   options = cli.read<Options>("signal-map") catch e { return cli.report(e) }
   input = read_input(options.plan) catch e { return report_error(2, "{e}") }
   plan = plan_file.parse(input) catch mistake { return report_error(1, mistake.message) }
-  io.with_stdout(add => map_file.write(plan, add)) catch e {
-    return report_error(3, "the map is incomplete: {e}")
-  }
-
-  0
+  if options.report { return print("report", add => report_file.write(plan, add)) }
+  print("map", add => map_file.write(plan, add))
 }

@@ -131,3 +131,38 @@ test "neither the threshold nor a fixed transmitter changes the map" with scenar
     expect run_command("", input: plan) == CommandResult { stdout: map }
   })
 }
+
+const report_header = "x,y,channel,spots,usable,weak,jammed,percent\n"
+
+test "the report counts each transmitter's spots" with scenarios {
+  office = """
+    grid 1 1 11 5 2
+    noise -95
+    loss-at-1m 40
+    loss-per-decade 30
+    transmitter 2 2 17 1
+    transmitter 10 5 14 1
+    wall 6 0 6 6 12
+    wall 8 4 12 4 3
+    wall 8 4 8 6 5
+    """
+  (plan, rows) = each(
+    (office, "2,2,1,9,9,0,0,100.0\n10,5,1,9,4,0,5,44.4\nall,,,18,13,0,5,72.2\n"),
+    (
+      four_radios,
+      "0,0,6,2,2,0,0,100.0\n20,0,1,9,5,3,1,55.5\n12.5,8,1,0,0,0,0,\n-15,0,11,0,0,0,0,\nall,,,11,7,3,1,63.6\n",
+    ),
+  )
+  with_tool(() => {
+    expect run_command("--report", input: plan) == CommandResult { stdout: report_header + rows }
+  })
+}
+
+test "a mistake gets the same answer with any option" with scenarios {
+  options = "--report"
+  plan = "{open_floor}\nwall 1 2"
+  with_tool(() => {
+    expect run_command(options, input: plan) == run_command("", input: plan)
+    expect run_command("{options} x") == run_command("x")
+  })
+}

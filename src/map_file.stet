@@ -1,13 +1,14 @@
 // Writes a plan's map as CSV, laid out as the floor is: x grows to the right, and y grows upward.
 import decimal
 import parallel
+import ./decibels
 import ./geometry { Coordinate, Point }
 import ./plans { Plan }
 
 // How many spots of a row are worked out together, on all cores.
 const batch_size = 4096
 
-fn meters_text(coordinate: Coordinate) -> Text {
+pub fn meters_text(coordinate: Coordinate) -> Text {
   decimal.text(coordinate, 6).without_trailing_zeros()
 }
 
@@ -16,8 +17,7 @@ fn ratio_text(ratio: F64) -> Text {
   proved require -1e14 <= ratio <= 1e14
   claim never panics
 
-  hundredths = (ratio * 100.0).round().to_int() else panic("a ratio is finite")
-  decimal.text(hundredths, 2)
+  decimal.text(decibels.hundredths(ratio), 2)
 }
 
 // The map is passed to `add` a piece at a time, so it needn't fit in memory.

@@ -44,6 +44,16 @@ pub fn Axis.at(self, index: Int) -> Coordinate {
 
 pub data Grid { x: Axis, y: Axis }
 
+// The finest grid has more spots than an Int can count.
+pub fn Grid.size(self) -> i128 { i128(@x.count()) * @y.count() }
+
+// The spots are numbered row by row.
+pub fn Grid.spot(self, index: i128) -> Point {
+  require 0 <= index < @size()
+
+  Point { x: @x.at(Int(index % @x.count())), y: @y.at(Int(index / @x.count())) }
+}
+
 pub const default_threshold = 20 * decibels.units_per_decibel
 
 pub data Plan {
@@ -68,6 +78,10 @@ fn Plan.signal(self, transmitter: Transmitter, spot: Point) -> Signal {
   Signal { level: transmitter.power - loss, channel: transmitter.channel }
 }
 
+pub fn Plan.signals_at(self, spot: Point) -> List<Signal> {
+  @transmitters.map(transmitter => @signal(transmitter, spot))
+}
+
 // The signal-to-interference ratio, in decibels.
 pub fn Plan.ratio_at(self, spot: Point) -> F64 {
   // Every plan gets a finite ratio at every spot.
@@ -78,5 +92,5 @@ pub fn Plan.ratio_at(self, spot: Point) -> F64 {
   // It's the ratio of one signal from each transmitter, against the plan's noise.
   claim radio.is_ratio(result, @transmitters.map(each_one => @signal(each_one, spot)), @noise)
 
-  radio.ratio(@transmitters.map(transmitter => @signal(transmitter, spot)), @noise)
+  radio.ratio(@signals_at(spot), @noise)
 }

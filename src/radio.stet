@@ -83,6 +83,30 @@ fn interference(signals: [Signal], wanted: Size) -> List<Received> {
   levels
 }
 
+// One signal over its interference and the noise, in decibels.
+pub fn ratio_for(signals: [Signal], at: Size, noise: Level) -> F64 {
+  require at < signals.size
+  claim never panics except [math_is_broken]
+  claim -1e14 <= result <= 1e14
+  claim result == ratio_of_one(signals, at, noise)
+  claim is_no_better(result, signals, at, noise)
+
+  signal = signals[at]
+  var unwanted = interference(signals, at)
+  unwanted.push(noise)
+  own = decibels.from_units(signal.level) - decibels.combine(unwanted)
+  prove unwanted == rivals(signals, at) + [noise]
+  prove every other, rival in signals {
+    if other != at and rival.channel == signal.channel { unwanted.has(rival.level) }
+  }
+
+  prove every level in unwanted {
+    own <= decibels.from_units(signal.level) - decibels.from_units(level)
+  }
+
+  own
+}
+
 // The strongest signal over its interference and the noise, in decibels. If several are strongest,
 // a receiver might choose any of them, so this is the worst of their ratios.
 pub fn ratio(signals: [Signal], noise: Level) -> F64 {
@@ -114,21 +138,8 @@ pub fn ratio(signals: [Signal], noise: Level) -> F64 {
     }
 
     if signal.level < strongest.level { continue }
-    var unwanted = interference(signals, at)
-    unwanted.push(noise)
-    own = decibels.from_units(signal.level) - decibels.combine(unwanted)
+    own = ratio_for(signals, at, noise)
     prove is_strongest(signals, at)
-    prove unwanted == rivals(signals, at) + [noise]
-    prove own == ratio_of_one(signals, at, noise)
-    prove every other, rival in signals {
-      if other != at and rival.channel == signal.channel { unwanted.has(rival.level) }
-    }
-
-    prove every level in unwanted {
-      own <= decibels.from_units(signal.level) - decibels.from_units(level)
-    }
-
-    prove is_no_better(own, signals, at, noise)
     worst = min(worst, own)
   }
 

@@ -83,9 +83,12 @@ fn Floor.milliwatts(self, radio: Radio, x: Int, y: Int) -> F64 {
   linear(radio.power) / spreading / linear(model_loss(ray, @walls))
 }
 
-fn Floor.ratio(self, x: Int, y: Int) -> F64 {
+// A strongest radio's ratio, and what it would be against the noise alone.
+data Reception { radio: Int, ratio: F64, alone: F64 }
+
+fn Floor.receptions(self, x: Int, y: Int) -> List<Reception> {
   received = @radios.map(radio => @milliwatts(radio, x, y))
-  var worst = F64.infinity()
+  var found = List<Reception>()
   for at, wanted in received {
     if received.any(other => other > wanted * (1.0 + 1e-12)) { continue }
     var unwanted = linear(@noise)
@@ -93,10 +96,15 @@ fn Floor.ratio(self, x: Int, y: Int) -> F64 {
       if other != at and radio.channel == @radios[at].channel { unwanted += received[other] }
     }
 
-    worst = min(worst, wanted / unwanted)
+    ratio = 10.0 * (wanted / unwanted).log10()
+    found.push(Reception { radio: at, ratio, alone: 10.0 * (wanted / linear(@noise)).log10() })
   }
 
-  10.0 * worst.log10()
+  found
+}
+
+fn Floor.ratio(self, x: Int, y: Int) -> F64 {
+  @receptions(x, y).map(reception => reception.ratio).min() else panic("there's a radio")
 }
 
 fn samples(a: Int, b: Int, step: Int) -> List<Int> {
@@ -138,6 +146,63 @@ test "the printed map matches a model in milliwatts" (seed: u64) with scenarios 
       for y, row in printed {
         for x, cell in row { expect cell == low[y][x] or cell == high[y][x] }
       }
+    },
+  )
+}
+
+fn rounded(ratio: F64) -> F64 { (ratio * 100.0).round() / 100.0 }
+
+fn row_of(kinds: [Str]) -> Text {
+  usable = kinds.count(kind => kind == "usable")
+  weak = kinds.count(kind => kind == "weak")
+  jammed = kinds.count(kind => kind == "jammed")
+  if kinds.is_empty() { return "0,0,0,0," }
+  tenths = usable * 1000 / kinds.size
+  "{kinds.size},{usable},{weak},{jammed},{tenths / 10}.{tenths % 10}"
+}
+
+// There's none if a ratio is so near halfway between two hundredths that it may be rounded to
+// either.
+fn Floor.report(self, threshold: F64) -> Text? {
+  var kinds = List.filled(@radios.size, List<Str>())
+  for y in samples(@area.y1, @area.y2, @step) {
+    for x in samples(@area.x1, @area.x2, @step) {
+      tied = @receptions(x, y)
+      for ratio in tied.flat_map(one => [one.ratio, one.alone]) {
+        if rounded(ratio - 2e-6) != rounded(ratio + 2e-6) { return none }
+      }
+
+      worst = tied.min_by(one => (rounded(one.ratio), one.radio)) else panic("there's a radio")
+      shortfall = if rounded(worst.alone) < threshold { "weak" } else { "jammed" }
+      kinds[worst.radio].push(if rounded(worst.ratio) >= threshold { "usable" } else { shortfall })
+    }
+  }
+
+  var report = "x,y,channel,spots,usable,weak,jammed,percent\n"
+  for at, radio in @radios {
+    report.add("{@x_text(radio.x)},{@y_text(radio.y)},{radio.channel},{row_of(kinds[at])}\n")
+  }
+
+  "{report}all,,,{row_of(kinds.flat_map(own => own))}\n"
+}
+
+test "the report matches the model, and agrees with the printed map" (seed: u64) with scenarios {
+  var rng = random.new(seed)
+  scenarios.run(
+    main.main,
+    autostart: false,
+    () => for _ in 0..5 {
+      floor = random_floor(edit rng)
+      plan = floor.lines().join("\n")
+      rows = run_command("", input: plan).stdout.lines().map(row => "{row}")
+      cells =
+        rows[1..].flat_map(row => row.split(',').list()[1..].filter_map(cell => cell.to_float()))
+
+      // The threshold is just at, or just above, something that the map shows.
+      threshold = cells[rng.below(cells.size)] + [0.0, 0.001][rng.below(2)]
+      report = run_command("--report", input: "{plan}\nusable {threshold.to_fixed(3)}").stdout
+      expect report.contains("\nall,,,{cells.size},{cells.count(cell => cell >= threshold)},")
+      if floor.report(threshold) is some(expected) { expect report == expected }
     },
   )
 }

@@ -39,6 +39,8 @@ expect_text err 'no such file or folder'
 if [ -w /dev/full ]; then
   expect_exit 3 sh -c '"$PROGRAM" plan > /dev/full'
   expect_text err 'the map is incomplete'
+  expect_exit 3 sh -c '"$PROGRAM" --report plan > /dev/full'
+  expect_text err 'the report is incomplete'
 fi
 
 expect_exit 0 "$PROGRAM" --help
