@@ -170,3 +170,44 @@ pub fn parse(contents: [u8]) -> Plan {
 
   draft.finish()
 }
+
+const line_ends = ascii_set("\r\n")
+
+// Where each transmitter's channel number starts and ends, in a plan that `parse` has accepted.
+// This works on the bytes, since `parse` replaces those that aren't UTF-8, which moves all after
+// them.
+fn channel_spans(contents: [u8]) -> List<(Int, Int)> {
+  var spans = List<(Int, Int)>(), start = 0
+  while start < contents.size {
+    rest = contents[start..]
+    line = rest[..rest.find_in(line_ends) else rest.size]
+    item = line.cut('#').0.trim_end()
+    if item.contains(Keyword.transmitter.word) {
+      to_channel = (item.strip_suffix("fixed") else item).trim_end()
+      space = to_channel.find_last_where(byte => byte.is_space()) else panic("it has operands")
+      spans.push((start + space + 1, start + to_channel.size))
+    }
+
+    start += line.size + 1
+  }
+
+  spans
+}
+
+// Rewrites the channel numbers that change, and no other byte. `plan` is what `contents` says.
+pub fn with_channels(contents: [u8], plan: Plan, channels: [Channel]) -> List<u8> {
+  require channels.size == plan.transmitters.size
+
+  spans = channel_spans(contents)
+  var rewritten = List<u8>(), copied = 0
+  for index, transmitter in plan.transmitters {
+    if channels[index] == transmitter.channel { continue }
+    (start, end) = spans[index]
+    rewritten.extend(contents[copied..start])
+    rewritten.extend("{channels[index]}")
+    copied = end
+  }
+
+  rewritten.extend(contents[copied..])
+  rewritten
+}
