@@ -200,8 +200,8 @@ pub fn with_channels(contents: [u8], plan: Plan, channels: [Channel]) -> List<u8
 
   spans = channel_spans(contents)
   var rewritten = List<u8>(), copied = 0
-  for index, transmitter in plan.transmitters {
-    if channels[index] == transmitter.channel { continue }
+  for index, channel in plan.channels() {
+    if channels[index] == channel { continue }
     (start, end) = spans[index]
     rewritten.extend(contents[copied..start])
     rewritten.extend("{channels[index]}")

@@ -184,5 +184,5 @@ test "only the channel numbers that change are rewritten" (seed: u64) {
   }
 
   expect with_channels(before, parse(before), channels) == after
-  expect parse(after).transmitters.map(transmitter => transmitter.channel) == channels
+  expect parse(after) == parse(before).with_channels(channels)
 }

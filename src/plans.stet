@@ -65,7 +65,19 @@ pub data Plan {
   walls: List<Wall>,
 } where not transmitters.is_empty() and walls.size <= max_walls
 
-fn Plan.signal(self, transmitter: Transmitter, spot: Point) -> Signal {
+pub fn Plan.channels(self) -> List<Channel> {
+  @transmitters.map(transmitter => transmitter.channel)
+}
+
+pub fn Plan.with_channels(self, channels: [Channel]) -> Plan {
+  require channels.size == @transmitters.size
+
+  transmitters =
+    List.filled_by(channels.size, at => Transmitter { ..@transmitters[at], channel: channels[at] })
+  Plan { ..self, transmitters }
+}
+
+pub fn Plan.signal(self, transmitter: Transmitter, spot: Point) -> Signal {
   claim never panics except [math_is_broken]
 
   spec path = Segment { from: transmitter.spot, to: spot }
