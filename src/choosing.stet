@@ -1,0 +1,91 @@
+// Chooses the channels that give a plan the most usable spots.
+import ./channel_lists { ChannelList }
+import ./plans { Plan }
+import ./radio { Channel }
+import ./surveys { Survey }
+import ./trials { Move, Trial }
+
+// With more possible choices than this, they aren't all tried.
+const max_choices = 100_000
+
+// `free` has the transmitters that aren't fixed, in the plan's order.
+data Search { survey: Survey, free: List<Size>, listed: List<Channel> }
+
+// The choices are numbered so that a lower channel for an earlier transmitter comes first.
+fn Search.choice(self, number: Int) -> Trial {
+  var moves = List<Move>(), rest = number
+  for transmitter in reverse @free {
+    moves.push(Move { transmitter, channel: @listed[rest % @listed.size] })
+    rest /= @listed.size
+  }
+
+  moves
+}
+
+fn Search.try_all(self, edit channels: [Channel], original: [Channel], choices: Int) {
+  all = List.filled_by(choices, number => @choice(number))
+  usable = trials.count_usable(@survey, channels, all)
+  ranks = List.filled_by(choices, number => {
+    changes = all[number].count(move => move.channel != original[move.transmitter])
+    (-usable[number], changes, number)
+  })
+
+  (_, _, best) = ranks.min() else panic("there's at least one choice")
+  trials.apply(edit channels, all[best])
+}
+
+// Leaving things as they are, and then each move of one transmitter, and its swaps with later ones.
+fn Search.neighbors(self, channels: [Channel], transmitter: Size) -> List<Trial> {
+  own = channels[transmitter]
+  var found: List<Trial> = [[]]
+  for channel in @listed {
+    if channel != own { found.push([Move { transmitter, channel }]) }
+  }
+
+  for other in @free {
+    if other <= transmitter or channels[other] == own { continue }
+    found.push([
+      Move { transmitter, channel: channels[other] },
+      Move { transmitter: other, channel: own },
+    ])
+  }
+
+  found
+}
+
+// Takes each transmitter's best move or swap in turn, until none of them gains a spot.
+fn Search.climb(self, edit channels: [Channel]) {
+  var has_gained = true
+  while has_gained {
+    has_gained = false
+    for transmitter in @free {
+      neighbors = @neighbors(channels, transmitter)
+      usable = trials.count_usable(@survey, channels, neighbors)
+      best = usable.find_max_by(count => count) else panic("there's at least one neighbor")
+      if usable[best] > usable[0] {
+        trials.apply(edit channels, neighbors[best])
+        has_gained = true
+      }
+    }
+  }
+}
+
+// Returns a channel for each transmitter. Only tests pass a limit, to climb on a small plan.
+pub fn choose(plan: Plan, list: ChannelList, choice_limit: Int = max_choices) -> List<Channel> {
+  original = plan.channels()
+  var free = List<Size>(), channels = copy original
+  for at, transmitter in plan.transmitters {
+    if transmitter.is_fixed { continue }
+    free.push(at)
+    if not list.ascending.has(transmitter.channel) { channels[at] = list.ascending[0] }
+  }
+
+  search = Search { survey: Survey.of(plan), free, listed: list.ascending }
+  if search.listed.size.checked_pow(search.free.size) is some(choices) and choices <= choice_limit {
+    search.try_all(edit channels, original, choices)
+  } else {
+    search.climb(edit channels)
+  }
+
+  channels
+}
