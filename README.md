@@ -68,6 +68,24 @@ Each transmitter's row counts the spots where it's strongest. A tied spot goes t
 rounded ratio is worst, and then to the first in the plan. The percent is the usable share, rounded
 down, and is empty if there are no spots.
 
+## Choosing channels
+    $ tmp/signal-map --channels 1,6,11 examples/office.plan > chosen.plan
+
+This prints the plan again, with each transmitter that isn't `fixed` on one of the listed channels.
+Only the channel numbers that change are rewritten. Add `--report` to get the report for the chosen
+channels in its place.
+
+- **With up to 100,000 possible choices,** such as ten transmitters on three channels, you get the
+  one with the most usable spots. Among equals it changes the fewest transmitters, and then has the
+  lowest channel for the first, for the second, and so on.
+- **With more, the choice may not be the best.** It's one where no spot is gained by moving one
+  transmitter to another listed channel, or by swapping the channels of two, fixed ones aside. The
+  same input always gets the same answer.
+- **A plan never gets worse,** if each transmitter was fixed or on a listed channel already. It comes
+  back with more usable spots, or exactly as it was.
+- **Spots × transmitters may be at most 20 million,** for this option alone. A larger plan gets exit
+  code 1, and needs a larger step.
+
 ## What's proved
 These hold for the plan as it has been read, with its places in whole micrometers. "Within 0.1 mm" is
 on each axis.

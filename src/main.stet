@@ -1,6 +1,8 @@
 import cli
 import io
 import system
+import ./channel_lists { ChannelList }
+import ./choosing
 import ./map_file
 import ./plan_file
 import ./report_file
@@ -19,9 +21,10 @@ import ./report_file
 data Options {
   plan: cli.FileOrDash?,  // the floor plan, or standard input if there's none
   report: Bool,  // count each transmitter's usable, weak and jammed spots, in place of the map
+  channels: ChannelList?,  // choose among channels such as 1,6,11, and print the plan or its report
 }
 
-Options is cli.Cli { plan as "PLAN" }
+Options is cli.Cli { plan as "PLAN", channels as "--channels LIST" }
 
 fn read_input(file: cli.FileOrDash?) -> List<u8> {
   io.reader_or_stdin(if file is some(named) { named.path() } else { none }).read_all()
@@ -43,14 +46,25 @@ fn print(what: Str, write: fn(fn([u8]) fails io.Error) fails io.Error) -> u8 {
 fn main() -> u8 {
   // No output is begun until the whole plan has been accepted.
   claim before map_file.write(_, _) { plan_file.parse returned _ }
+  claim before plan_file.with_channels(_, _, _) { plan_file.parse returned _ }
   claim before report_file.write(_, _) { plan_file.parse returned _ }
 
   // A plan that's refused gets exit code 1 and a message.
   claim plan_file.parse never failed or (result == 1 and report_error called)
+  claim choosing.choose never failed or (result == 1 and report_error called)
 
   options = cli.read<Options>("signal-map") catch e { return cli.report(e) }
   input = read_input(options.plan) catch e { return report_error(2, "{e}") }
   plan = plan_file.parse(input) catch mistake { return report_error(1, mistake.message) }
-  if options.report { return print("report", add => report_file.write(plan, add)) }
-  print("map", add => map_file.write(plan, add))
+  list = options.channels else {
+    if options.report { return print("report", add => report_file.write(plan, add)) }
+    return print("map", add => map_file.write(plan, add))
+  }
+
+  chosen = choosing.choose(plan, list) catch mistake { return report_error(1, mistake.message) }
+  if options.report {
+    return print("report", add => report_file.write(plan.with_channels(chosen), add))
+  }
+
+  print("plan", add => add(plan_file.with_channels(input, plan, chosen)))
 }

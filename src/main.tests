@@ -159,10 +159,82 @@ test "the report counts each transmitter's spots" with scenarios {
 }
 
 test "a mistake gets the same answer with any option" with scenarios {
-  options = "--report"
+  options = each("--report", "--channels 1,6", "--report --channels 1,6")
   plan = "{open_floor}\nwall 1 2"
   with_tool(() => {
     expect run_command(options, input: plan) == run_command("", input: plan)
     expect run_command("{options} x") == run_command("x")
+  })
+}
+
+// The second and the fourth transmitters are on this channel.
+fn corridor(channel: Int) -> Text {
+  "# Four along a corridor, all on channel 1\r\ngrid 0 0 36 4 2\r\nnoise -92\r\n"
+    + "loss-at-1m 46.5\r\nloss-per-decade 28\r\nusable 15\r\n\r\n"
+    + "transmitter  3 1 14   1   # lobby, 1\r\n"
+    + "transmitter 13 1 14   {channel}\r\n"
+    + "transmitter 23.0 1 14\t1 fixed # the landlord's\r\n"
+    + "transmitter 33 1 14   {channel}#store\r\n"
+    + "wall 9 -1 9 5 4\r\nwall 27 -1 27 5 12"
+}
+
+test "the plan is printed again with the chosen channels" with scenarios {
+  with_tool(() => {
+    scenarios.write_file("corridor.plan", corridor(1))
+    expect run_command("--channels 11,1,6 corridor.plan") == CommandResult { stdout: corridor(6) }
+  })
+}
+
+const two_apart = """
+  grid 0 0 20 0 2
+  noise -92
+  loss-at-1m 46.5
+  loss-per-decade 28
+  transmitter 1 0 14 011
+  transmitter 19 0 14 6
+
+  """
+
+test "a plan that can't be bettered comes back as it was" with scenarios {
+  with_tool(() => {
+    expect run_command("--channels 1,6,11 -", input: two_apart)
+      == CommandResult { stdout: two_apart }
+  })
+}
+
+test "with both options, the report is for the chosen channels" with scenarios {
+  plan = """
+    grid 0 0 30 10 5
+    noise -92
+    loss-at-1m 46.5
+    loss-per-decade 28
+    usable 12
+    transmitter 2 3 14 3
+    transmitter 14 8 14 6
+    transmitter 27 2 14 6
+    transmitter 16 -4 5 9 fixed
+    wall 21 -1 21 11 10
+    """
+  rows = "2,3,1,7,7,0,0,100.0\n14,8,6,8,8,0,0,100.0\n27,2,1,6,6,0,0,100.0\n16,-4,9,0,0,0,0,\n"
+  with_tool(() => {
+    expect run_command("--channels 1,6 --report", input: plan)
+      == CommandResult { stdout: "{report_header}{rows}all,,,21,21,0,0,100.0\n" }
+  })
+}
+
+test "a wrong list of channels is a wrong command line" with scenarios {
+  with_tool(() => {
+    outcome = run_command("--channels{each(" 1,6,1", "=", "", " 1,x", " -1")}", input: two_apart)
+    expect outcome.exit_code == 2 and outcome.stdout == "" and outcome.stderr.contains("--channels")
+  })
+}
+
+test "choosing refuses a plan with too many spots" with scenarios {
+  plan = two_apart.replace("20 0 2", "100 100 0.01")
+  message = "signal-map: the plan's spots times transmitters come to over 20,000,000, "
+    + "so use a larger step to choose channels\n"
+  with_tool(() => {
+    expect run_command("--channels 1,6,11{each("", " --report")}", input: plan)
+      == CommandResult { exit_code: 1, stderr: message }
   })
 }

@@ -41,6 +41,8 @@ if [ -w /dev/full ]; then
   expect_text err 'the map is incomplete'
   expect_exit 3 sh -c '"$PROGRAM" --report plan > /dev/full'
   expect_text err 'the report is incomplete'
+  expect_exit 3 sh -c '"$PROGRAM" --channels 6 plan > /dev/full'
+  expect_text err 'the plan is incomplete'
 fi
 
 expect_exit 0 "$PROGRAM" --help
