@@ -4,12 +4,13 @@ import ./plans { Plan }
 import ./radio { Channel }
 import ./surveys { Survey }
 import ./trials { Move, Trial }
+import ./zones { Zone }
 
 // With more possible choices than this, they aren't all tried.
 const max_choices = 100_000
 
 // `free` has the transmitters that aren't fixed, in the plan's order.
-data Search { survey: Survey, free: List<Size>, listed: List<Channel> }
+data Search { survey: Survey, floor: List<Zone>, free: List<Size>, listed: List<Channel> }
 
 // The choices are numbered so that a lower channel for an earlier transmitter comes first.
 fn Search.choice(self, number: Int) -> Trial {
@@ -24,7 +25,7 @@ fn Search.choice(self, number: Int) -> Trial {
 
 fn Search.try_all(self, edit channels: [Channel], original: [Channel], choices: Int) {
   all = List.filled_by(choices, number => @choice(number))
-  usable = trials.count_usable(@survey, channels, all)
+  usable = trials.count_usable(@survey, @floor, channels, all)
   ranks = List.filled_by(choices, number => {
     changes = all[number].count(move => move.channel != original[move.transmitter])
     (-usable[number], changes, number)
@@ -60,7 +61,7 @@ fn Search.climb(self, edit channels: [Channel]) {
     has_gained = false
     for transmitter in @free {
       neighbors = @neighbors(channels, transmitter)
-      usable = trials.count_usable(@survey, channels, neighbors)
+      usable = trials.count_usable(@survey, @floor, channels, neighbors)
       best = usable.find_max_by(count => count) else panic("there's at least one neighbor")
       if usable[best] > usable[0] {
         trials.apply(edit channels, neighbors[best])
@@ -80,7 +81,8 @@ pub fn choose(plan: Plan, list: ChannelList, choice_limit: Int = max_choices) ->
     if not list.ascending.has(transmitter.channel) { channels[at] = list.ascending[0] }
   }
 
-  search = Search { survey: Survey.of(plan), free, listed: list.ascending }
+  survey = Survey.of(plan)
+  search = Search { floor: zones.divide(survey), survey, free, listed: list.ascending }
   if search.listed.size.checked_pow(search.free.size) is some(choices) and choices <= choice_limit {
     search.try_all(edit channels, original, choices)
   } else {

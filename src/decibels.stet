@@ -66,7 +66,7 @@ pub spec fn level_of_sum(levels: [Received]) -> F64 {
 }
 
 // One power as a share of another that's no weaker, in linear units.
-fn linear_share(level: Received, greatest: Received) -> F64 {
+pub fn linear_share(level: Received, greatest: Received) -> F64 {
   require level <= greatest
   claim never panics except [math_is_broken]
   claim 0.0 <= result <= 1.0

@@ -35,6 +35,17 @@ pub fn Survey.of(plan: Plan) -> Survey {
   Survey { spots, levels, noise: plan.noise, threshold: plan.threshold }
 }
 
+// There are several in a tie.
+pub fn Survey.strongest_at(self, spot: Int) -> List<Size> {
+  loudest = @levels.max_by(levels => levels[spot]) else panic("there's at least one transmitter")
+  var strongest = List<Size>()
+  for transmitter, levels in @levels {
+    if levels[spot] == loudest[spot] { strongest.push(transmitter) }
+  }
+
+  strongest
+}
+
 pub fn Survey.is_usable(self, spot: Int, channels: [Channel]) -> Bool {
   signals =
     List.filled_by(@levels.size, at => Signal { level: @levels[at][spot], channel: channels[at] })

@@ -1,6 +1,8 @@
 // Counts the usable spots for each of many trial choices of channels.
+import parallel
 import ./radio { Channel }
 import ./surveys { Survey }
+import ./zones { Change, Zone }
 
 pub data Move { transmitter: Size, channel: Channel }
 
@@ -11,10 +13,39 @@ pub fn apply(edit channels: [Channel], trial: [Move]) {
   for move in trial { channels[move.transmitter] = move.channel }
 }
 
-pub fn count_usable(survey: Survey, start: [Channel], trials: [Trial]) -> List<Int> {
-  trials.map(trial => {
-    var channels = copy start
-    apply(edit channels, trial)
-    survey.count_usable(channels)
-  })
+// What has to change to get to each trial from the one before it.
+fn steps_through(start: [Channel], trials: [Trial]) -> List<List<Change>> {
+  var steps = List<List<Change>>(), current = copy start, wanted = copy start, undo = List<Move>()
+  for trial in trials {
+    moves = undo + trial
+    apply(edit wanted, moves)
+    var changes = List<Change>()
+    for move in moves {
+      transmitter = move.transmitter
+      if current[transmitter] == wanted[transmitter] { continue }
+      changes.push(Change { transmitter, from: current[transmitter], to: wanted[transmitter] })
+      current[transmitter] = wanted[transmitter]
+    }
+
+    steps.push(changes)
+    undo = trial.map(move => Move { ..move, channel: start[move.transmitter] })
+  }
+
+  steps
+}
+
+// How many parts the zones are split into, for the cores to share.
+const parts = 64
+
+pub fn count_usable(survey: Survey, floor: [Zone], start: [Channel], trials: [Trial]) -> List<Int> {
+  steps = steps_through(start, trials)
+  parallel.fold(
+    floor.size,
+    parts,
+    List.filled(trials.size, 0),
+    (edit counts, zone) => floor[zone].count_steps(survey, start, steps, edit counts),
+    (edit counts, take more) => {
+      for trial, count in more { counts[trial] += count }
+    },
+  )
 }

@@ -39,6 +39,12 @@ floor_plan 4/5 3/5 9 9 1 | "$PROGRAM" > cut.csv
 cmp whole.csv cut.csv
 expect_full_size whole.csv
 
+# Neither the channels that are chosen nor the report depend on how the walls are drawn.
+floor_plan 4/5 3/5 9 9 0 | "$PROGRAM" --channels 0,1,2 --report > whole.csv
+floor_plan 4/5 3/5 9 9 1 | "$PROGRAM" --channels 0,1,2 --report > cut.csv
+cmp whole.csv cut.csv
+grep -q '^all,,,5041,' whole.csv
+
 # At this angle even the corners have to be rounded, and many rays still go right through them.
 # Walls with four decimals must give the map that precise ones do. The transmitters have four
 # throughout, so that the distances are the same.
