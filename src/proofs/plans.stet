@@ -39,3 +39,13 @@ pub proof fn redrawing_is_ignored(plan: Plan, other: Plan, cut: walls.Cut, spot:
     })
   }
 }
+
+// Each of the map's cells has a number of its own, and together they have all of the grid's
+// numbers.
+pub proof fn spots_are_the_cells(grid: Grid, column: Int, row: Int) {
+  require 0 <= column < grid.x.count(), 0 <= row < grid.y.count()
+
+  spec index = row * grid.x.count() + column
+  claim 0 <= index < grid.size() and grid.size() == grid.x.count() * grid.y.count()
+  claim grid.spot(index) == Point { x: grid.x.at(column), y: grid.y.at(row) }
+}
