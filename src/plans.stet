@@ -49,7 +49,7 @@ pub fn Grid.size(self) -> i128 { i128(@x.count()) * @y.count() }
 
 // The spots are numbered row by row.
 pub fn Grid.spot(self, index: i128) -> Point {
-  require 0 <= index < @size()
+  proved require 0 <= index < @size()
 
   Point { x: @x.at(Int(index % @x.count())), y: @y.at(Int(index / @x.count())) }
 }

@@ -4,8 +4,10 @@ import parallel
 import ./coverage
 import ./decibels { Level, Received }
 import ./plan_file { Mistake }
-import ./plans { Plan }
+import ./plans { Plan, Transmitter }
 import ./radio { Channel, Signal }
+
+part proofs/surveys
 
 // Spots times transmitters.
 const max_levels = 20_000_000
@@ -26,12 +28,31 @@ fn count_spots(plan: Plan) -> Size {
   Size(plan.grid.size())
 }
 
-pub fn Survey.of(plan: Plan) -> Survey {
-  spots = count_spots(plan)
-  levels = parallel.map(plan.transmitters, transmitter => {
-    parallel.filled_by(spots, spot => plan.signal(transmitter, plan.grid.spot(spot)).level)
-  })
+fn levels_from(transmitter: Transmitter, plan: Plan, spots: Size) -> List<Received> {
+  require spots == plan.grid.size()
 
+  parallel.filled_by(spots, spot => plan.signal(transmitter, plan.grid.spot(spot)).level)
+}
+
+pub spec fn is_survey_of(survey: Survey, plan: Plan) -> Bool {
+  survey.spots == plan.grid.size()
+    and survey.noise == plan.noise
+    and survey.threshold == plan.threshold
+    and survey.levels.size == plan.transmitters.size
+    and every at, levels in survey.levels {
+      levels.size == survey.spots and every spot, level in levels {
+        plan.signal(plan.transmitters[at], plan.grid.spot(spot)) returns _
+          and plan.signal(plan.transmitters[at], plan.grid.spot(spot)).level == level
+      }
+    }
+}
+
+pub fn Survey.of(plan: Plan) -> Survey {
+  claim fails == (plan.grid.size() * plan.transmitters.size > 20_000_000)
+  claim if succeeds { is_survey_of(result, plan) }
+
+  spots = count_spots(plan)
+  levels = parallel.map(plan.transmitters, transmitter => levels_from(transmitter, plan, spots))
   Survey { spots, levels, noise: plan.noise, threshold: plan.threshold }
 }
 
@@ -46,12 +67,16 @@ pub fn Survey.strongest_at(self, spot: Int) -> List<Size> {
   strongest
 }
 
+fn Survey.signals(self, spot: Int, channels: [Channel]) -> List<Signal> {
+  List.filled_by(@levels.size, at => Signal { level: @levels[at][spot], channel: channels[at] })
+}
+
 pub fn Survey.is_usable(self, spot: Int, channels: [Channel]) -> Bool {
-  signals =
-    List.filled_by(@levels.size, at => Signal { level: @levels[at][spot], channel: channels[at] })
-  coverage.is_usable(signals, @noise, @threshold)
+  coverage.is_usable(@signals(spot, channels), @noise, @threshold)
 }
 
 pub fn Survey.count_usable(self, channels: [Channel]) -> Int {
+  claim is_count(result, self, channels)
+
   parallel.filled_by(@spots, spot => @is_usable(spot, channels)).count(is_usable => is_usable)
 }

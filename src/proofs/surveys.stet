@@ -1,0 +1,63 @@
+part of surveys
+
+// `other` is the plan with its transmitters on these channels.
+pub spec fn is_retuned(other: Plan, plan: Plan, channels: [Channel]) -> Bool {
+  identical(other, Plan { ..plan, transmitters: other.transmitters })
+    and other.transmitters.size == plan.transmitters.size == channels.size
+    and every at, transmitter in plan.transmitters {
+      other.transmitters[at] == Transmitter { ..transmitter, channel: channels[at] }
+    }
+}
+
+// The signals at every spot can be worked out, as they can unless log10 gives an impossible answer.
+pub spec fn can_be_mapped(plan: Plan) -> Bool {
+  every spot in 0..plan.grid.size() { plan.signals_at(plan.grid.spot(spot)) returns _ }
+}
+
+spec fn is_judged(survey: Survey, spot: Int, channels: [Channel]) -> Bool {
+  0 <= spot < survey.spots and survey.is_usable(spot, channels) returns _
+}
+
+spec fn is_found_usable(survey: Survey, spot: Int, channels: [Channel]) -> Bool {
+  is_judged(survey, spot, channels) and survey.is_usable(spot, channels)
+}
+
+pub spec fn is_count(count: Int, survey: Survey, channels: [Channel]) -> Bool {
+  count == range_list(0, survey.spots).count(spot => is_found_usable(survey, spot, channels))
+    and every spot in 0..survey.spots { is_judged(survey, spot, channels) }
+}
+
+proof fn spot_is_the_maps(survey: Survey, plan: Plan, channels: [Channel], other: Plan, spot: Int) {
+  require is_survey_of(survey, plan), is_retuned(other, plan, channels), 0 <= spot < survey.spots
+  require can_be_mapped(other), is_judged(survey, spot, channels)
+  claim is_found_usable(survey, spot, channels) == coverage.shows_usable(other, spot)
+
+  point = plan.grid.spot(spot)
+  prove every at, transmitter in other.transmitters {
+    other.signal(transmitter, point) returns _
+      and other.signal(transmitter, point)
+        == Signal { level: survey.levels[at][spot], channel: channels[at] }
+  }
+
+  prove other.signals_at(point) returns _
+  prove other.signals_at(point) == survey.signals(spot, channels)
+}
+
+// A survey counts the spots that the map would show as usable, with those channels in the plan.
+pub proof fn count_is_the_maps(
+  count: Int,
+  survey: Survey,
+  plan: Plan,
+  channels: [Channel],
+  other: Plan,
+) {
+  require is_survey_of(survey, plan), is_retuned(other, plan, channels), can_be_mapped(other)
+  require is_count(count, survey, channels)
+  claim count == coverage.usable_among(other, other.grid.size())
+
+  prove every spot in 0..survey.spots {
+    is_found_usable(survey, spot, channels) == coverage.shows_usable(other, spot)
+  } by {
+    spot_is_the_maps(survey, plan, channels, other, spot)
+  }
+}
