@@ -1,10 +1,13 @@
 // Chooses the channels that give a plan the most usable spots.
 import ./channel_lists { ChannelList }
-import ./plans { Plan }
+import ./coverage
+import ./plans { Plan, Transmitter }
 import ./radio { Channel }
 import ./surveys { Survey }
 import ./trials { Move, Trial }
 import ./zones { Zone }
+
+part proofs/choosing
 
 // With more possible choices than this, they aren't all tried.
 const max_choices = 100_000
@@ -71,17 +74,21 @@ fn Search.climb(self, edit channels: [Channel]) {
   }
 }
 
-// Returns a channel for each transmitter. Only tests pass a limit, to climb on a small plan.
-pub fn choose(plan: Plan, list: ChannelList, choice_limit: Int = max_choices) -> List<Channel> {
-  original = plan.channels()
+// The walls come into this only through the survey.
+fn find_channels(
+  survey: Survey,
+  transmitters: [Transmitter],
+  list: ChannelList,
+  choice_limit: Int,
+) -> List<Channel> {
+  original = transmitters.map(transmitter => transmitter.channel)
   var free = List<Size>(), channels = copy original
-  for at, transmitter in plan.transmitters {
+  for at, transmitter in transmitters {
     if transmitter.is_fixed { continue }
     free.push(at)
     if not list.ascending.has(transmitter.channel) { channels[at] = list.ascending[0] }
   }
 
-  survey = Survey.of(plan)
   search = Search { floor: zones.divide(survey), survey, free, listed: list.ascending }
   if search.listed.size.checked_pow(search.free.size) is some(choices) and choices <= choice_limit {
     search.try_all(edit channels, original, choices)
@@ -90,4 +97,25 @@ pub fn choose(plan: Plan, list: ChannelList, choice_limit: Int = max_choices) ->
   }
 
   channels
+}
+
+// Returns a channel for each transmitter. Only tests pass a limit, to climb on a small plan.
+pub fn choose(plan: Plan, list: ChannelList, choice_limit: Int = max_choices) -> List<Channel> {
+  claim fails == (plan.grid.size() * plan.transmitters.size > 20_000_000)
+  claim if succeeds and is_allowed(plan.channels(), plan.transmitters, list) {
+    result == plan.channels() or is_better(result, plan)
+  }
+
+  survey = Survey.of(plan)
+  found = find_channels(survey, plan.transmitters, list, choice_limit)
+  if plan.transmitters.any(each => not each.is_fixed and not list.ascending.has(each.channel)) {
+    return found
+  }
+
+  // The search counts in a quicker way, so its gain is confirmed by counting as the map does.
+  original = plan.channels()
+  before = survey.count_usable(original)
+  after = survey.count_usable(found)
+  proof gain_is_real(survey, plan, found, before, after)
+  if after > before { found } else { original }
 }

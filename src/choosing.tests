@@ -1,6 +1,5 @@
 // The choices are judged by the report, which shares neither the survey nor the search.
 import random
-import ./coverage
 import ./drawn_plans { random_plan }
 
 fn list_of(text: Str) -> ChannelList { ChannelList.read(text) else panic("the list is right") }

@@ -71,6 +71,7 @@ pub fn Plan.channels(self) -> List<Channel> {
 
 pub fn Plan.with_channels(self, channels: [Channel]) -> Plan {
   require channels.size == @transmitters.size
+  claim is_retuned(result, self, channels)
 
   transmitters =
     List.filled_by(channels.size, at => Transmitter { ..@transmitters[at], channel: channels[at] })

@@ -4,7 +4,7 @@ import parallel
 import ./coverage
 import ./decibels { Level, Received }
 import ./plan_file { Mistake }
-import ./plans { Plan, Transmitter }
+import ./plans { Plan, Transmitter, can_be_mapped, is_retuned }
 import ./radio { Channel, Signal }
 
 part proofs/surveys

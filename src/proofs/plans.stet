@@ -1,5 +1,19 @@
 part of plans
 
+// `other` is the plan with its transmitters on these channels.
+pub spec fn is_retuned(other: Plan, plan: Plan, channels: [Channel]) -> Bool {
+  identical(other, Plan { ..plan, transmitters: other.transmitters })
+    and other.transmitters.size == plan.transmitters.size == channels.size
+    and every at, transmitter in plan.transmitters {
+      other.transmitters[at] == Transmitter { ..transmitter, channel: channels[at] }
+    }
+}
+
+// The signals at every spot can be worked out, as they can unless log10 gives an impossible answer.
+pub spec fn can_be_mapped(plan: Plan) -> Bool {
+  every spot in 0..plan.grid.size() { plan.signals_at(plan.grid.spot(spot)) returns _ }
+}
+
 // The plans differ only in their walls, and each signal at the spot can be worked out in both.
 pub spec fn are_comparable(plan: Plan, other: Plan, spot: Point) -> Bool {
   identical(other, Plan { ..plan, walls: other.walls }) and every transmitter in plan.transmitters {

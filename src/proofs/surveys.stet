@@ -1,19 +1,5 @@
 part of surveys
 
-// `other` is the plan with its transmitters on these channels.
-pub spec fn is_retuned(other: Plan, plan: Plan, channels: [Channel]) -> Bool {
-  identical(other, Plan { ..plan, transmitters: other.transmitters })
-    and other.transmitters.size == plan.transmitters.size == channels.size
-    and every at, transmitter in plan.transmitters {
-      other.transmitters[at] == Transmitter { ..transmitter, channel: channels[at] }
-    }
-}
-
-// The signals at every spot can be worked out, as they can unless log10 gives an impossible answer.
-pub spec fn can_be_mapped(plan: Plan) -> Bool {
-  every spot in 0..plan.grid.size() { plan.signals_at(plan.grid.spot(spot)) returns _ }
-}
-
 spec fn is_judged(survey: Survey, spot: Int, channels: [Channel]) -> Bool {
   0 <= spot < survey.spots and survey.is_usable(spot, channels) returns _
 }

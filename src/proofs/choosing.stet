@@ -1,0 +1,43 @@
+part of choosing
+
+// Fixed transmitters are on their own channels, and the others are on listed ones.
+spec fn is_allowed(channels: [Channel], transmitters: [Transmitter], list: ChannelList) -> Bool {
+  channels.size == transmitters.size and every at, transmitter in transmitters {
+    if transmitter.is_fixed {
+      channels[at] == transmitter.channel
+    } else {
+      list.ascending.has(channels[at])
+    }
+  }
+}
+
+// With these channels in the plan, its map shows more usable spots than it did.
+spec fn is_better(channels: [Channel], plan: Plan) -> Bool {
+  every other: Plan {
+    if is_mapped_on(channels, plan, other) { usable_in(other) > usable_in(plan) }
+  }
+}
+
+spec fn is_mapped_on(channels: [Channel], plan: Plan, other: Plan) -> Bool {
+  plans.is_retuned(other, plan, channels)
+    and plans.can_be_mapped(plan)
+    and plans.can_be_mapped(other)
+}
+
+spec fn usable_in(plan: Plan) -> Int { coverage.usable_among(plan, plan.grid.size()) }
+
+proof fn gain_is_real(survey: Survey, plan: Plan, channels: [Channel], before: Int, after: Int) {
+  require surveys.is_survey_of(survey, plan)
+  require surveys.is_count(before, survey, plan.channels())
+  require surveys.is_count(after, survey, channels)
+  claim if after > before { is_better(channels, plan) }
+
+  prove every other: Plan {
+    if is_mapped_on(channels, plan, other) {
+      before == usable_in(plan) and after == usable_in(other)
+    }
+  } by {
+    surveys.count_is_the_maps(before, survey, plan, plan.channels(), plan)
+    surveys.count_is_the_maps(after, survey, plan, channels, other)
+  }
+}
