@@ -17,6 +17,8 @@ data Search { survey: Survey, floor: List<Zone>, free: List<Size>, listed: List<
 
 // The choices are numbered so that a lower channel for an earlier transmitter comes first.
 fn Search.choice(self, number: Int) -> Trial {
+  claim @permits(result)
+
   var moves = List<Move>(), rest = number
   for transmitter in reverse @free {
     moves.push(Move { transmitter, channel: @listed[rest % @listed.size] })
@@ -27,6 +29,8 @@ fn Search.choice(self, number: Int) -> Trial {
 }
 
 fn Search.try_all(self, edit channels: [Channel], original: [Channel], choices: Int) {
+  claim @may_change(old channels, channels)
+
   all = List.filled_by(choices, number => @choice(number))
   usable = trials.count_usable(@survey, @floor, channels, all)
   ranks = List.filled_by(choices, number => {
@@ -40,6 +44,9 @@ fn Search.try_all(self, edit channels: [Channel], original: [Channel], choices: 
 
 // Leaving things as they are, and then each move of one transmitter, and its swaps with later ones.
 fn Search.neighbors(self, channels: [Channel], transmitter: Size) -> List<Trial> {
+  proved require @free.has(transmitter), @is_on_listed(channels)
+  claim every trial in result { @permits(trial) }
+
   own = channels[transmitter]
   var found: List<Trial> = [[]]
   for channel in @listed {
@@ -59,10 +66,17 @@ fn Search.neighbors(self, channels: [Channel], transmitter: Size) -> List<Trial>
 
 // Takes each transmitter's best move or swap in turn, until none of them gains a spot.
 fn Search.climb(self, edit channels: [Channel]) {
+  proved require @is_on_listed(channels)
+  claim @may_change(old channels, channels)
+
   var has_gained = true
   while has_gained {
+    invariant @may_change(old channels, channels)
+
     has_gained = false
     for transmitter in @free {
+      invariant @may_change(old channels, channels)
+
       neighbors = @neighbors(channels, transmitter)
       usable = trials.count_usable(@survey, @floor, channels, neighbors)
       best = usable.find_max_by(count => count) else panic("there's at least one neighbor")
@@ -81,9 +95,22 @@ fn find_channels(
   list: ChannelList,
   choice_limit: Int,
 ) -> List<Channel> {
+  claim is_allowed(result, transmitters, list)
+
   original = transmitters.map(transmitter => transmitter.channel)
   var free = List<Size>(), channels = copy original
   for at, transmitter in transmitters {
+    invariant channels[at..] == original[at..] and channels.size == original.size
+    invariant every done in 0..at {
+      if transmitters[done].is_fixed {
+        channels[done] == original[done]
+      } else {
+        list.ascending.has(channels[done])
+      }
+    }
+
+    invariant every each in free { each < at and not transmitters[each].is_fixed }
+
     if transmitter.is_fixed { continue }
     free.push(at)
     if not list.ascending.has(transmitter.channel) { channels[at] = list.ascending[0] }
@@ -102,6 +129,7 @@ fn find_channels(
 // Returns a channel for each transmitter. Only tests pass a limit, to climb on a small plan.
 pub fn choose(plan: Plan, list: ChannelList, choice_limit: Int = max_choices) -> List<Channel> {
   claim fails == (plan.grid.size() * plan.transmitters.size > 20_000_000)
+  claim if succeeds { is_allowed(result, plan.transmitters, list) }
   claim if succeeds and is_allowed(plan.channels(), plan.transmitters, list) {
     result == plan.channels() or is_better(result, plan)
   }

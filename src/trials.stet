@@ -10,6 +10,10 @@ pub data Move { transmitter: Size, channel: Channel }
 pub type Trial = List<Move>
 
 pub fn apply(edit channels: [Channel], trial: [Move]) {
+  claim every at, channel in channels {
+    channel == (old channels)[at] or trial.has(Move { transmitter: at, channel })
+  }
+
   for move in trial { channels[move.transmitter] = move.channel }
 }
 

@@ -11,6 +11,20 @@ spec fn is_allowed(channels: [Channel], transmitters: [Transmitter], list: Chann
   }
 }
 
+spec fn Search.permits(self, trial: [Move]) -> Bool {
+  every move in trial { @free.has(move.transmitter) and @listed.has(move.channel) }
+}
+
+spec fn Search.is_on_listed(self, channels: [Channel]) -> Bool {
+  every at in @free { at < channels.size and @listed.has(channels[at]) }
+}
+
+spec fn Search.may_change(self, before: [Channel], after: [Channel]) -> Bool {
+  after.size == before.size and every at, channel in after {
+    channel == before[at] or (@free.has(at) and @listed.has(channel))
+  }
+}
+
 // With these channels in the plan, its map shows more usable spots than it did.
 spec fn is_better(channels: [Channel], plan: Plan) -> Bool {
   every other: Plan {
