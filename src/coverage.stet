@@ -4,6 +4,8 @@ import ./decibels { Level }
 import ./plans { Plan }
 import ./radio { Signal }
 
+part proofs/coverage
+
 // Whether the map would show the spot at or above the threshold.
 pub fn is_usable(signals: [Signal], noise: Level, threshold: Level) -> Bool {
   require not signals.is_empty()
@@ -108,12 +110,16 @@ pub fn measure(plan: Plan) -> Coverage {
   claim result.all.usable == usable_among(plan, plan.grid.size())
   claim result.served.size == plan.transmitters.size and add_up_to(result.served, result.all)
 
+  // Each row counts just the spots that are judged to be that transmitter's.
+  claim are_rows(result.served, plan, plan.grid.size())
+
   var served = List.filled(plan.transmitters.size, Counts {}), all = Counts {}
   var done: i128 = 0
   while done < plan.grid.size() {
     invariant all.usable + all.weak + all.jammed == done and 0 <= done <= plan.grid.size()
     invariant all.usable == usable_among(plan, done)
     invariant served.size == plan.transmitters.size and add_up_to(served, all)
+    invariant are_rows(served, plan, done)
 
     count = Int(min(plan.grid.size() - done, batch_size))
     verdicts = parallel.filled_by(count, at => verdict_at(plan, done + at))
@@ -121,6 +127,7 @@ pub fn measure(plan: Plan) -> Coverage {
       invariant all.usable + all.weak + all.jammed == done + at
       invariant all.usable == usable_among(plan, done + at)
       invariant served.size == plan.transmitters.size and add_up_to(served, all)
+      invariant are_rows(served, plan, done + at)
 
       served[verdict.server].add(verdict.quality)
       all.add(verdict.quality)

@@ -55,3 +55,15 @@ proof fn gain_is_real(survey: Survey, plan: Plan, channels: [Channel], before: I
     surveys.count_is_the_maps(after, survey, plan, channels, other)
   }
 }
+
+// Reordering or redrawing the walls doesn't change the channels that are chosen.
+pub proof fn alike_plans_get_one_choice(plan: Plan, other: Plan, list: ChannelList) {
+  require plans.are_alike(plan, other)
+  claim if choose(plan, list) returns first and choose(other, list) returns second {
+    first == second
+  }
+
+  if Survey.of(plan) returns first and Survey.of(other) returns second {
+    surveys.alike_plans_share_a_survey(plan, other, first, second)
+  }
+}

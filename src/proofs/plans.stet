@@ -21,6 +21,18 @@ pub spec fn are_comparable(plan: Plan, other: Plan, spot: Point) -> Bool {
   }
 }
 
+pub spec fn have_same_signals(plan: Plan, other: Plan, spot: Point) -> Bool {
+  are_comparable(plan, other, spot) and every transmitter in plan.transmitters {
+    plan.signal(transmitter, spot) == other.signal(transmitter, spot)
+  }
+}
+
+// By the next two lemmas, a plan is alike with its walls reordered or redrawn.
+pub spec fn are_alike(plan: Plan, other: Plan) -> Bool {
+  identical(other, Plan { ..plan, walls: other.walls })
+    and every spot in 0..plan.grid.size() { have_same_signals(plan, other, plan.grid.spot(spot)) }
+}
+
 // Reordering the walls, or listing one twice, changes no spot's ratio.
 pub proof fn wall_order_is_ignored(plan: Plan, other: Plan, spot: Point) {
   require are_comparable(plan, other, spot)
@@ -29,6 +41,8 @@ pub proof fn wall_order_is_ignored(plan: Plan, other: Plan, spot: Point) {
   claim if plan.ratio_at(spot) returns before and other.ratio_at(spot) returns after {
     identical(before, after)
   }
+
+  claim have_same_signals(plan, other, spot)
 
   prove every transmitter in plan.transmitters {
     plan.signal(transmitter, spot) == other.signal(transmitter, spot)
@@ -43,6 +57,8 @@ pub proof fn redrawing_is_ignored(plan: Plan, other: Plan, cut: walls.Cut, spot:
   claim if plan.ratio_at(spot) returns before and other.ratio_at(spot) returns after {
     identical(before, after)
   }
+
+  claim have_same_signals(plan, other, spot)
 
   prove every transmitter in plan.transmitters {
     plan.signal(transmitter, spot) == other.signal(transmitter, spot)

@@ -47,3 +47,14 @@ pub proof fn count_is_the_maps(
     spot_is_the_maps(survey, plan, channels, other, spot)
   }
 }
+
+pub proof fn alike_plans_share_a_survey(plan: Plan, other: Plan, first: Survey, second: Survey) {
+  require plans.are_alike(plan, other), is_survey_of(first, plan), is_survey_of(second, other)
+  claim first == second
+
+  prove every at, levels in first.levels { levels == second.levels[at] } by {
+    prove every spot, level in levels { level == second.levels[at][spot] } by {
+      prove plans.have_same_signals(plan, other, plan.grid.spot(spot))
+    }
+  }
+}
