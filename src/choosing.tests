@@ -1,6 +1,7 @@
 // The choices are judged by the report, which shares neither the survey nor the search.
 import random
 import ./drawn_plans { random_plan }
+import ./plan_file
 
 fn list_of(text: Str) -> ChannelList { ChannelList.read(text) else panic("the list is right") }
 
@@ -42,6 +43,15 @@ test "the most usable spots win, then the fewest changes, then the lowest channe
 
   // There are just as many choices as the limit allows.
   expect choose(plan, list, choice_limit: ranked.size) == ranked.sorted()[0].2
+}
+
+test "with exactly 100,000 choices, they're all tried" {
+  var text = "grid 0 0 8 0 2\nnoise -95\nloss-at-1m 40\nloss-per-decade 20\n"
+  for at in 0..5 { text.add("transmitter {2 * at} 1 20 1\n") }
+  plan = plan_file.parse(text)
+  list = list_of("1,2,3,4,5,6,7,8,9,10")
+  expect choose(plan, list) == [1, 2, 3, 4, 5]
+  expect choose(plan, list, choice_limit: 99_999) != [1, 2, 3, 4, 5]
 }
 
 fn expect_no_gain_nearby(plan: Plan, list: ChannelList, chosen: [Channel]) {
