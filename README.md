@@ -86,6 +86,10 @@ channels in its place.
 - **Spots × transmitters may be at most 20 million,** for this option alone. A larger plan gets exit
   code 1, and needs a larger step.
 
+Three channels for 40 transmitters, 40,000 spots and 1,250 walls take about 7 seconds on four cores,
+and twice that with `--report`. At the limit, expect half a minute and 500 MB. Time also grows with
+the square of the transmitters that aren't fixed: 500 take about 40 seconds, and 1,000 take minutes.
+
 ## What's proved
 These hold for the plan as it has been read, with its places in whole micrometers. "Within 0.1 mm" is
 on each axis.
@@ -98,6 +102,7 @@ rest is about those finished calculations.
 **Redrawing**
 - Reordering the walls changes no spot's ratio.
 - Nor does redrawing a wall as two pieces, whose joint is exactly on the wall.
+- Neither of those changes any of the report's counts, or the channels that are chosen.
 
 **Walls and corners**
 - A wall is in a ray's way just when it comes within 0.1 mm of the ray, unless the ray starts or ends
@@ -122,8 +127,21 @@ rest is about those finished calculations.
   say how accurate that is.
 - A spot never looks better than the noise alone, or any one rival on the channel, would leave it.
 
-**Mistakes.** No map is begun until the whole plan has been accepted. A mistake that's found in any
-line ends in exit code 1, with a message.
+**The report**
+- Every spot is counted once, and the transmitters' rows add up to the last row.
+- The last row's usable count is the number of spots whose ratio, rounded as for the map, is at or
+  above the threshold.
+
+**Choosing channels**
+- A fixed transmitter keeps its channel, and each of the others gets a listed one.
+- If each was fixed or on a listed channel already, the channels either stay as they were, or give
+  a map with more usable spots. That's checked on every call, by counting both as the map does, and
+  the plan's own channels are kept unless the new ones gain. The check is proved, and not the search.
+- A plan is refused just when its spots × transmitters are over 20 million, with exit code 1 and a
+  message.
+
+**Mistakes.** No map, report or plan is begun until the whole plan has been accepted. A mistake
+that's found in any line ends in exit code 1, with a message.
 
 ## What's only tested
 - The whole printed map, with several transmitters, channels and walls. It's compared with a model
@@ -133,4 +151,8 @@ line ends in exit code 1, with a message.
   are compared with exact fractions, at four decimals and with the whole 0.1 mm of error. Their rays
   either meet a corner or miss it clearly, and one that misses by about 0.1 mm can go either way.
 - What each line of a plan means, and which lines are mistakes.
-- Laying out the grid and writing the CSV.
+- Laying out the grid and writing the CSV, with the report's percents.
+- Which transmitter's row a spot is counted in, and whether an unusable spot is weak or jammed.
+- That the choice is the best, with its order among equals, or beyond 100,000 that no move or swap
+  gains. Small plans are compared with the report for each choice, or for each move and swap.
+- Reading the list of channels, and rewriting only the plan's channel numbers that change.
