@@ -71,12 +71,8 @@ fn Search.climb(self, edit channels: [Channel]) {
 
   var has_gained = true
   while has_gained {
-    invariant @may_change(old channels, channels)
-
     has_gained = false
     for transmitter in @free {
-      invariant @may_change(old channels, channels)
-
       neighbors = @neighbors(channels, transmitter)
       usable = trials.count_usable(@survey, @floor, channels, neighbors)
       best = usable.find_max_by(count => count) else panic("there's at least one neighbor")
@@ -100,15 +96,6 @@ fn find_channels(
   original = transmitters.map(transmitter => transmitter.channel)
   var free = List<Size>(), channels = copy original
   for at, transmitter in transmitters {
-    invariant channels[at..] == original[at..] and channels.size == original.size
-    invariant every done in 0..at {
-      if transmitters[done].is_fixed {
-        channels[done] == original[done]
-      } else {
-        list.ascending.has(channels[done])
-      }
-    }
-
     invariant every each in free { each < at and not transmitters[each].is_fixed }
 
     if transmitter.is_fixed { continue }

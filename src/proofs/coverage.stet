@@ -32,7 +32,6 @@ proof fn verdict_is_shared(plan: Plan, other: Plan, index: Int) {
   }
 
   spot = plan.grid.spot(index)
-  prove plans.have_same_signals(plan, other, spot)
   prove if plan.signals_at(spot) returns first and other.signals_at(spot) returns second {
     first == second
   }

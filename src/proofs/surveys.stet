@@ -19,12 +19,6 @@ proof fn spot_is_the_maps(survey: Survey, plan: Plan, channels: [Channel], other
   claim is_found_usable(survey, spot, channels) == coverage.shows_usable(other, spot)
 
   point = plan.grid.spot(spot)
-  prove every at, transmitter in other.transmitters {
-    other.signal(transmitter, point) returns _
-      and other.signal(transmitter, point)
-        == Signal { level: survey.levels[at][spot], channel: channels[at] }
-  }
-
   prove other.signals_at(point) returns _
   prove other.signals_at(point) == survey.signals(spot, channels)
 }
@@ -51,10 +45,4 @@ pub proof fn count_is_the_maps(
 pub proof fn alike_plans_share_a_survey(plan: Plan, other: Plan, first: Survey, second: Survey) {
   require plans.are_alike(plan, other), is_survey_of(first, plan), is_survey_of(second, other)
   claim first == second
-
-  prove every at, levels in first.levels { levels == second.levels[at] } by {
-    prove every spot, level in levels { level == second.levels[at][spot] } by {
-      prove plans.have_same_signals(plan, other, plan.grid.spot(spot))
-    }
-  }
 }
