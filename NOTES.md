@@ -1,7 +1,12 @@
 # Notes
 
 ## Open questions
-None.
+- May an opening span the joint of two walls that are in line but have different losses? The ticket
+  wants both ends on one wall, so that's a mistake for now, and the installer draws one on each.
+- Should an opening that's rounded off its wall be moved onto it? For now it's cut where it's
+  written, as by hand, which bends the wall by up to 0.1 mm. Making that wall longer changes the
+  bend. So a ray that ends within 0.2 mm of the wall, or passes that near the opening's end, may
+  pay less afterward, and rule 7 counts that as changing a wall and not as adding one.
 
 ## Rules that must always hold
 1. Redrawing a wall as two joined pieces never changes the map, the report or the channels chosen.
@@ -21,6 +26,10 @@ None.
     those on a listed channel.
 11. The report agrees with the map: every spot is counted once, and the usable ones are just those
     that the map shows at or above the threshold.
+12. A plan with openings gives the same answers as if each had been cut out of its wall by hand, and
+    drawn in the gap as a wall with its own loss. Rule 1 comes first: pieces that have one loss, and
+    that meet or overlap exactly in line, are cut as one wall, and an opening may span their joint.
+13. An opening that has no length, or that doesn't lie along a wall, is a mistake with a line number.
 
 ## Other rules
 - If several transmitters tie for strongest, the spot shows the worst of their ratios.
@@ -29,7 +38,8 @@ None.
   keeps twelve, and each spot is then rounded to six.
 - So that the arithmetic is exact, a coordinate or a step is at most 1,000,000 m either way, and a
   power or a loss at most 10,000 dB. A loss can't be negative, and a step is at least a micrometer.
-  So that their losses can be added up, a plan has at most 900 million walls.
+  So that their losses can be added up, a plan has at most 900 million walls, counted once its
+  openings are cut out and drawn as walls.
 - The grid includes its far edge only if a spot is rounded to it. Walls and transmitters may be
   outside it.
 - The grid's step is taken as written. With 0.3333 for a third, spots drift further out at each step.
@@ -38,7 +48,12 @@ None.
   dearest choice of walls of which no two are one crossing.
 - A wall with no length is accepted, and blocks nothing.
 - A line, and so a comment, ends with LF, CR LF or CR alone.
-- Only a plan's first mistake is reported.
+- Only a plan's first mistake is reported. An opening's wall may come later, so whether it has one
+  is only asked once every line has been read without a mistake.
+- For openings, two points within 0.1 mm on each axis are one place. An opening that short has no
+  length, a stub of wall that short isn't left beside one, and a gap that short in its wall is a joint.
+- An opening opens every wall that it runs along for more than 0.1 mm, whatever that wall's loss,
+  even a copy that covers only part of it.
 - The threshold isn't rounded to two decimals, so `usable 20.001` needs a spot that shows 20.01.
 - Channels are compared as numbers, so `--channels 1,01` is a repeat. The report, and a channel that's
   rewritten, have no leading zeros.
