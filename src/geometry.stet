@@ -12,6 +12,11 @@ const tolerance = 100
 pub type Coordinate = Int where -max_coordinate <= it <= max_coordinate
 pub data Point { x: Coordinate, y: Coordinate }
 
+// Whether they're one place, once rounding is forgiven.
+pub fn Point.is_close_to(self, other: Point) -> Bool {
+  (@x - other.x).abs() <= tolerance and (@y - other.y).abs() <= tolerance
+}
+
 // The part of a line that's between two points.
 pub data Segment { from: Point, to: Point }
 
@@ -35,6 +40,18 @@ pub fn Segment.margin(self) -> Int { tolerance * @extent() }
 pub fn Segment.side(self, point: Point) -> Side {
   offset = @offset(point)
   if offset > @margin() { :left } else if offset < -@margin() { :right } else { :on }
+}
+
+// Whether the point is on the line, and not past either end.
+pub fn Segment.holds(self, point: Point) -> Bool {
+  min(@from.x, @to.x) - tolerance <= point.x <= max(@from.x, @to.x) + tolerance
+    and min(@from.y, @to.y) - tolerance <= point.y <= max(@from.y, @to.y) + tolerance
+    and @side(point) == :on
+}
+
+// How far along the line the point is, from 0 at the segment's start to its extent at its end.
+pub fn Segment.position(self, point: Point) -> Int {
+  (@to.x - @from.x).sign() * (point.x - @from.x) + (@to.y - @from.y).sign() * (point.y - @from.y)
 }
 
 // Whether the points are on opposite sides of the line, with neither of them on it.

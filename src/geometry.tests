@@ -16,6 +16,16 @@ test "a point on any line stays on it when it's nudged" (x: i16, y: i16, dx: Nud
   expect segment(0, 0, x, y).side(Point { x: Int(x) * 7 + dx, y: Int(y) * 7 + dy }) == :on
 }
 
+test "a segment holds a point up to 0.1 mm past its ends, and no further" {
+  (x, y) = each((1, 0), (0, -1), (-1, 1))
+  line = segment(0, 0, 5000 * x, 5000 * y)
+  for along in [-101, -100, 2500, 5100, 5101] {
+    expect line.holds(Point { x: along * x, y: along * y }) == (-100 <= along <= 5100)
+  }
+
+  expect not segment(0, 0, 5000, 5000).holds(Point { x: 2000, y: 2201 })
+}
+
 test "a line separates only points that are clear of it on both sides" {
   north = segment(0, 0, 0, 1000)
   west = Point { x: -500, y: 9000 }
