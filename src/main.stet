@@ -17,6 +17,7 @@ import ./report_file
 //   loss-per-decade DB                   the loss for each tenfold increase in distance
 //   transmitter X Y DBM CHANNEL [fixed]  one or more, and a fixed one keeps its channel
 //   wall X1 Y1 X2 Y2 DB                  any number
+//   opening X1 Y1 X2 Y2 DB               a door or window along a wall, whose loss it replaces
 //   usable DB                            the least usable ratio, or 20 if there's no such line
 data Options {
   plan: cli.FileOrDash?,  // the floor plan, or standard input if there's none

@@ -83,6 +83,7 @@ test "a wrong command line exits with 2" with scenarios {
       == CommandResult { exit_code: 2, stderr: "signal-map: \"x\": no such file or folder\n" }
     expect run_command("floor floor").exit_code == 2
     expect run_command("--help").stdout.contains("wall X1 Y1 X2 Y2 DB")
+    expect run_command("--help").stdout.contains("opening X1 Y1 X2 Y2 DB")
   })
 }
 
@@ -235,6 +236,132 @@ test "choosing refuses a plan with too many spots" with scenarios {
     + "so use a larger step to choose channels\n"
   with_tool(() => {
     expect run_command("--channels 1,6,11{each("", " --report")}", input: plan)
+      == CommandResult { exit_code: 1, stderr: message }
+  })
+}
+
+test "a ray through a door pays the door's loss, and at its ends the greater" with scenarios {
+  plan = """
+    grid 10 -6 10 6 2
+    noise -90
+    loss-at-1m 40
+    loss-per-decade 20
+    transmitter 0 0 20 1
+    wall 5 -5 5 5 12
+    opening 5 -1 5 2 2
+    """
+  map = "y/x,10\n6,36.66\n4,37.36\n2,47.83\n0,48.00\n-2,37.83\n-4,37.36\n-6,36.66\n"
+  with_tool(() => {
+    expect run_command("", input: plan) == CommandResult { stdout: map }
+  })
+}
+
+test "an opening may cost less or more than its wall, and other walls are still paid for"
+    with scenarios {
+  plan = """
+    opening 3 4 1 4 0
+    opening 5 4 7 4 25
+    grid 0 8 16 8 2
+    noise -90
+    loss-at-1m 40
+    loss-per-decade 0
+    transmitter 0 0 20 1
+    wall -2 4 7 4 6
+    wall -2 6 20 6 3
+    """
+  map = "y/x,0,2,4,6,8,10,12,14,16\n8,61.00,61.00,67.00,61.00,61.00,42.00,42.00,42.00,67.00\n"
+  with_tool(() => {
+    expect run_command("", input: plan) == CommandResult { stdout: map }
+  })
+}
+
+test "an opening in a slanted wall may have four decimals" with scenarios {
+  plan = """
+    grid 0 6 9 6 1
+    noise -90
+    loss-at-1m 40
+    loss-per-decade 0
+    transmitter 0 -4 20 1
+    wall 0 0 9 3 10
+    opening 1 0.3333 2 0.6667 3
+    """
+  map = "y/x,0,1,2,3,4,5,6,7,8,9\n6,60.00,60.00,60.00,67.00,67.00,60.00,60.00,60.00,60.00,60.00\n"
+  with_tool(() => {
+    expect run_command("", input: plan) == CommandResult { stdout: map }
+  })
+}
+
+test "an opening opens both copies of a wall, and the greater of two openings applies"
+    with scenarios {
+  plan = """
+    grid 1 4 17 4 2
+    noise -90
+    loss-at-1m 40
+    loss-per-decade 0
+    transmitter 0 0 20 1
+    wall 0 2 10 2 12
+    wall 10 2 0 2 9
+    opening 3 2 7 2 5
+    opening 1 2 5 2 1
+    """
+  map = "y/x,1,3,5,7,9,11,13,15,17\n4,58.00,69.00,69.00,65.00,65.00,65.00,65.00,58.00,58.00\n"
+  with_tool(() => {
+    expect run_command("", input: plan) == CommandResult { stdout: map }
+  })
+}
+
+test "the report takes openings into account" with scenarios {
+  plan = """
+    grid 1 1 11 5 2
+    noise -90
+    loss-at-1m 40
+    loss-per-decade 30
+    transmitter 2 2 20 1
+    transmitter 10 4 20 1
+    wall 6 0 6 6 20
+    opening 6 1.5 6 3.5 1
+    """
+  rows = "2,2,1,9,7,0,2,77.7\n10,4,1,9,7,0,2,77.7\nall,,,18,14,0,4,77.7\n"
+  with_tool(() => {
+    expect run_command("--report", input: plan) == CommandResult { stdout: report_header + rows }
+  })
+}
+
+test "choosing takes openings into account, and keeps their lines" with scenarios {
+  plan = """
+    grid 1 1 17 5 2
+    noise -90
+    loss-at-1m 40
+    loss-per-decade 30
+    transmitter 3 3 20 1 fixed
+    transmitter 9 3 20 1
+    transmitter 15 3 20 6 fixed
+    wall 6 0 6 6 30
+    wall 12 0 12 6 15
+    opening  6 1  6 5  0  # folding doors
+
+    """
+  with_tool(() => {
+    expect run_command("--channels 1,6", input: plan)
+      == CommandResult { stdout: plan.replace("9 3 20 1", "9 3 20 6") }
+  })
+}
+
+test "a mistyped opening gets a message with its line, and no other output" with scenarios {
+  start = """
+    grid 0 0 10 6 2
+    noise -90
+    loss-at-1m 40
+    loss-per-decade 30
+    transmitter 2 2 20 1
+    wall 5 0 5 6 12
+    """
+  (lines, number) =
+    each(("opening 5 1 5 2 2\nopening 5.1 3 5.1 4 2", 8), ("opening 5 5.5 5 6.4 2", 7))
+  options = each("", "--report", "--channels 1,6")
+  message = "signal-map: line {number}: the opening doesn't lie along a wall\n"
+  with_tool(() => {
+    expect run_command(options, input: "{start}\n{lines}\n")
       == CommandResult { exit_code: 1, stderr: message }
   })
 }

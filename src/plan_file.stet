@@ -1,11 +1,16 @@
 // Reads the text of a floor plan. README.md describes the format.
 import ./decibels { Level, Loss }
 import ./geometry { Coordinate, Point, Segment }
+import ./openings
 import ./plans { Axis, Grid, Plan, Step, Transmitter }
 import ./radio { Channel, PathLoss }
 import ./walls { Wall, max_walls }
 
 pub data Mistake { message: Text }
+
+fn mistake_on(line_number: Int, message: Str) -> Mistake {
+  Mistake { message: "line {line_number}: {message}" }
+}
 
 table Keyword | word: Str         | operands: Str {
   grid        | "grid"            | "X1 Y1 X2 Y2 STEP"
@@ -14,6 +19,7 @@ table Keyword | word: Str         | operands: Str {
   per_decade  | "loss-per-decade" | "DB"
   transmitter | "transmitter"     | "X Y DBM CHANNEL [fixed]"
   wall        | "wall"            | "X1 Y1 X2 Y2 DB"
+  opening     | "opening"         | "X1 Y1 X2 Y2 DB"
   usable      | "usable"          | "DB"
 }
 
@@ -64,12 +70,19 @@ fn read_channel(word: Str) -> Channel {
 
 fn read_point(x: Str, y: Str) -> Point { Point { x: read_coordinate(x), y: read_coordinate(y) } }
 
+fn read_wall(x1: Str, y1: Str, x2: Str, y2: Str, loss: Str) -> Wall {
+  Wall { line: Segment { from: read_point(x1, y1), to: read_point(x2, y2) }, loss: read_loss(loss) }
+}
+
 fn grid_between(a: Point, b: Point, step: Step) -> Grid {
   Grid {
     x: Axis { low: min(a.x, b.x), high: max(a.x, b.x), step },
     y: Axis { low: min(a.y, b.y), high: max(a.y, b.y), step },
   }
 }
+
+// Its wall may come on a later line, so it can't be checked until they've all been read.
+data Opening { drawn: Wall, line_number: Int }
 
 // What the lines so far have said.
 type Draft {
@@ -80,6 +93,7 @@ type Draft {
   per_decade: Loss? = none,
   transmitters: List<Transmitter> = [],
   walls: List<Wall> = [],
+  openings: List<Opening> = [],
 }
 
 fn set_once<T>(edit setting: T?, take value: T, keyword: Keyword) {
@@ -90,7 +104,7 @@ fn set_once<T>(edit setting: T?, take value: T, keyword: Keyword) {
   setting = value
 }
 
-fn Draft.add(edit self, keyword: Keyword, operands: [Str]) {
+fn Draft.add(edit self, keyword: Keyword, operands: [Str], line_number: Int) {
   match (keyword, operands) {
     (:grid, [x1, y1, x2, y2, step]) => {
       grid = grid_between(read_point(x1, y1), read_point(x2, y2), read_step(step))
@@ -108,15 +122,20 @@ fn Draft.add(edit self, keyword: Keyword, operands: [Str]) {
         is_fixed: operands.size == 5,
       })
     }
-    (:wall, [x1, y1, x2, y2, loss]) => {
-      line = Segment { from: read_point(x1, y1), to: read_point(x2, y2) }
-      @walls.push(Wall { line, loss: read_loss(loss) })
+    (:wall, [x1, y1, x2, y2, loss]) => @walls.push(read_wall(x1, y1, x2, y2, loss))
+    (:opening, [x1, y1, x2, y2, loss]) => {
+      drawn = read_wall(x1, y1, x2, y2, loss)
+      if drawn.line.from.is_close_to(drawn.line.to) {
+        fail Mistake { message: "the opening has no length" }
+      }
+
+      @openings.push(Opening { drawn, line_number })
     }
     else => fail Mistake { message: "expected '{keyword.word} {keyword.operands}'" }
   }
 }
 
-fn Draft.add_line(edit self, line: Str) {
+fn Draft.add_line(edit self, line: Str, line_number: Int) {
   words = line.cut('#').0.words().list()
   first = words.first() else return
   keyword = Keyword.all.first_where(known => known.word == first) else {
@@ -124,29 +143,42 @@ fn Draft.add_line(edit self, line: Str) {
     fail Mistake { message: "'{first}' isn't one of {choices}" }
   }
 
-  @add(keyword, words[1..])
+  @add(keyword, words[1..], line_number)
 }
 
 fn missing(keyword: Keyword) -> Mistake {
   Mistake { message: "the plan needs a line '{keyword.word} {keyword.operands}'" }
 }
 
+fn with_openings(take walls: List<Wall>, listed: [Opening]) -> List<Wall> {
+  if listed.is_empty() { return walls }
+
+  for opening in listed {
+    if not openings.is_along_a_wall(opening.drawn.line, walls) {
+      fail mistake_on(opening.line_number, "the opening doesn't lie along a wall")
+    }
+  }
+
+  openings.cut_into(walls, listed.map(opening => opening.drawn))
+}
+
 type WallCount = Int where 0 <= it <= max_walls
 
 // Only tests pass a limit, since a plan that reaches the real one takes tens of gigabytes.
 fn Draft.finish(take self, wall_limit: WallCount = max_walls) -> Plan {
+  walls = with_openings(@walls, @openings)
   grid = @grid else fail missing(:grid)
   noise = @noise else fail missing(:noise)
   at_one_meter = @at_one_meter else fail missing(:loss_at_1m)
   per_decade = @per_decade else fail missing(:per_decade)
   if @transmitters.is_empty() { fail missing(:transmitter) }
-  if @walls.size > wall_limit {
+  if walls.size > wall_limit {
     fail Mistake { message: "the plan has more than {wall_limit.with_commas()} walls" }
   }
 
   path_loss = PathLoss { at_one_meter, per_decade }
   threshold = @threshold else plans.default_threshold
-  Plan { grid, noise, threshold, path_loss, transmitters: @transmitters, walls: @walls }
+  Plan { grid, noise, threshold, path_loss, transmitters: @transmitters, walls }
 }
 
 // A line ends with LF, CR LF or CR alone, as an editor would show it.
@@ -163,8 +195,9 @@ pub fn parse(contents: [u8]) -> Plan {
   text = contents.utf8_lossy()
   var draft = Draft {}
   for index, line in split_lines(text.trim_prefix("\u{feff}")) {
-    draft.add_line(line) catch mistake {
-      fail Mistake { message: "line {index + 1}: {mistake.message}" }
+    line_number = index + 1
+    draft.add_line(line, line_number) catch mistake {
+      fail mistake_on(line_number, mistake.message)
     }
   }
 

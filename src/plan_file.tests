@@ -90,11 +90,18 @@ test "a mistake is reported with its line" {
     ("transmitter 0 0 20 1 fixed fixed", "expected 'transmitter X Y DBM CHANNEL [fixed]'"),
     ("transmitter 0 0 20 fixed", "'fixed' isn't a channel number"),
     ("wall 0 0 1 1 3 fixed", "expected 'wall X1 Y1 X2 Y2 DB'"),
+    ("opening 0 0 1 1", "expected 'opening X1 Y1 X2 Y2 DB'"),
+    ("opening 0 0 1e7 1 3", "a coordinate must be from -1000000 to 1000000, not 1e7"),
+    ("opening 0 0 1 1 -3", "a loss must be from 0 to 10000, not -3"),
+    ("opening 0 0 1 1 3", "the opening doesn't lie along a wall"),
+    ("opening 1 1 1 1 3", "the opening has no length"),
+    ("opening 1 1 1.0001 0.9999 3", "the opening has no length"),
     ("usable", "expected 'usable DB'"),
     ("usable -10001", "a ratio must be from -10000 to 10000, not -10001"),
     (
       "door",
-      "'door' isn't one of grid, noise, loss-at-1m, loss-per-decade, transmitter, wall, usable",
+      "'door' isn't one of grid, noise, loss-at-1m, loss-per-decade, transmitter, wall, opening, "
+        + "usable",
     ),
   )
   expect mistake_in("{smallest}\n\n{line}") == "line 7: {message}"
@@ -107,10 +114,51 @@ test "the ends of each range are allowed" {
 
 test "a plan may have as many walls as the limit, and no more" {
   var draft = Draft {}
-  for line in smallest.lines() { draft.add_line(line) }
-  for _ in 0..2 { draft.add_line("wall 0 0 1 1 3") }
+  for index, line in smallest.lines() { draft.add_line(line, index + 1) }
+  for line_number in 6..=7 { draft.add_line("wall 0 0 1 1 3", line_number) }
   expect draft.finish(wall_limit: 2).walls.size == 2
   expect draft.finish(wall_limit: 1) fails Mistake { message: "the plan has more than 1 walls" }
+}
+
+test "the limit counts the walls that there are once the openings are cut" {
+  var draft = Draft {}
+  for index, line in "{smallest}\nwall 0 0 3 0 3\nopening 1 0 2 0 1".lines() {
+    draft.add_line(line, index + 1)
+  }
+
+  expect draft.finish(wall_limit: 3).walls.size == 3
+  expect draft.finish(wall_limit: 2) fails Mistake { message: "the plan has more than 2 walls" }
+}
+
+test "an opening is read as if it had been cut out of its wall by hand" {
+  plan = parse(
+    "{smallest}\n{each("wall 0 0 9 0 4\nopening 3 0 2 0 1", "opening 3 0 2 0 1\nwall 0 0 9 0 4")}"
+  )
+  expect plan == parse("{smallest}\nwall 0 0 2 0 4\nwall 3 0 9 0 4\nwall 3 0 2 0 1")
+}
+
+test "an opening's ends may be 0.1 mm off its wall, and no further" {
+  start = "{smallest}\nwall 5 0 5 6 12\nopening"
+  expect mistake_in("{start} 5.0001 -0.0001 4.9999 6.0001 2") == "no mistake"
+  ends = each("5.000101 1 5 2", "5 1 4.999899 2", "5 -0.000101 5 1", "5 5 5 6.000101", "5 7 5 8")
+  expect mistake_in("{start} {ends} 2") == "line 7: the opening doesn't lie along a wall"
+}
+
+test "an opening may span a joint, but not a gap, a bend or a change of loss" {
+  start = "{smallest}\nopening 2 0 4 0 1\nwall 0 0 3 0 4\nwall"
+  expect mistake_in("{start} {each("3 0 9 0", "9 0 2.5 0", "3.0001 0.0001 9 0")} 4") == "no mistake"
+  expect mistake_in("{start} {each("3.001 0 9 0 4", "3 0 9 0.01 4", "3 0 9 0 5")}")
+    == "line 6: the opening doesn't lie along a wall"
+}
+
+test "an opening can't stand in for another's wall, and the first without one is reported" {
+  lines = "wall 0 0 3 0 4\nopening 1 0 3 0 4\nopening 2 0 4 0 4\nopening 2 0 4 0 4"
+  expect mistake_in("{smallest}\n{lines}") == "line 8: the opening doesn't lie along a wall"
+}
+
+test "an opening isn't blamed for a mistake in its wall's line" {
+  expect mistake_in("{smallest}\nopening 1 0 2 0 1\nwall 0 0 3 0")
+    == "line 7: expected 'wall X1 Y1 X2 Y2 DB'"
 }
 
 test "nothing but the walls and the threshold may be left out" {

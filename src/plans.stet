@@ -62,7 +62,7 @@ pub data Plan {
   threshold: Level = default_threshold,  // the least ratio that's usable
   path_loss: PathLoss,
   transmitters: List<Transmitter>,
-  walls: List<Wall>,
+  walls: List<Wall>,  // with each opening cut out, and drawn as a wall of its own
 } where not transmitters.is_empty() and walls.size <= max_walls
 
 pub fn Plan.channels(self) -> List<Channel> {
