@@ -1,6 +1,7 @@
 // Reads the text of a floor plan. README.md describes the format.
 import ./decibels { Level, Loss }
 import ./geometry { Coordinate, Point, Segment }
+import ./joints
 import ./openings
 import ./plans { Axis, Grid, Plan, Step, Transmitter }
 import ./radio { Channel, PathLoss }
@@ -150,9 +151,10 @@ fn missing(keyword: Keyword) -> Mistake {
   Mistake { message: "the plan needs a line '{keyword.word} {keyword.operands}'" }
 }
 
-fn with_openings(take walls: List<Wall>, listed: [Opening]) -> List<Wall> {
-  if listed.is_empty() { return walls }
+fn with_openings(take drawn: List<Wall>, listed: [Opening]) -> List<Wall> {
+  if listed.is_empty() { return drawn }
 
+  walls = joints.join(drawn)
   for opening in listed {
     if not openings.is_along_a_wall(opening.drawn.line, walls) {
       fail mistake_on(opening.line_number, "the opening doesn't lie along a wall")

@@ -151,6 +151,13 @@ test "an opening may span a joint, but not a gap, a bend or a change of loss" {
     == "line 6: the opening doesn't lie along a wall"
 }
 
+test "a joint changes nothing, even beside or inside an opening that's off its wall" {
+  start = "{smallest}\nopening 2 0.0001 4 -0.0001 1"
+  joint = each("1", "1.99995", "2", "2.00005", "3", "4.00015", "8")
+  expect parse("{start}\nwall 9 0 {joint} 0 4\nwall 0 0 {joint} 0 4")
+    == parse("{start}\nwall 0 0 9 0 4")
+}
+
 test "an opening can't stand in for another's wall, and the first without one is reported" {
   lines = "wall 0 0 3 0 4\nopening 1 0 3 0 4\nopening 2 0 4 0 4\nopening 2 0 4 0 4"
   expect mistake_in("{smallest}\n{lines}") == "line 8: the opening doesn't lie along a wall"

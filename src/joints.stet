@@ -1,0 +1,48 @@
+// Undoes the redrawing of walls. Cutting an opening forgives rounding, and bends its wall as far as
+// the next joint, so the answer would otherwise depend on where the joints were.
+import ./geometry { Point, Segment }
+import ./walls { Wall }
+
+// A line without ends. Every segment that's exactly on it, and runs the same way, has the same one.
+data Course { run: Int, rise: Int, offset: i128 }
+
+fn course_of(line: Segment) -> Course? {
+  (width, height) = (line.to.x - line.from.x, line.to.y - line.from.y)
+  if width == 0 and height == 0 { return none }
+  common = width.gcd(height)
+  Course { run: width / common, rise: height / common, offset: line.offset(origin) / common }
+}
+
+const origin = Point { x: 0, y: 0 }
+
+// Along any one line, this sorts points from one end to the other.
+fn order(point: Point) -> (Int, Int) { (point.x, point.y) }
+
+fn forward(line: Segment) -> Segment {
+  if order(line.from) <= order(line.to) { line } else { Segment { from: line.to, to: line.from } }
+}
+
+// Makes one wall of any that have the same loss, and meet or overlap exactly in line. A wall with
+// no length blocks nothing, and is left out.
+pub fn join(walls: [Wall]) -> List<Wall> {
+  pieces = walls.map(wall => Wall { ..wall, line: forward(wall.line) })
+  var joined = List<Wall>()
+  for (course, _), group in pieces.group_by(piece => (course_of(piece.line), piece.loss)) {
+    if course is not none { joined.append(join_in_line(group)) }
+  }
+
+  joined
+}
+
+fn join_in_line(pieces: [Wall]) -> List<Wall> {
+  var joined = List<Wall>()
+  for piece in pieces.sorted_by(piece => order(piece.line.from)) {
+    if edit joined.last() is some(last) and order(piece.line.from) <= order(last.line.to) {
+      if order(piece.line.to) > order(last.line.to) { last.line.to = piece.line.to }
+    } else {
+      joined.push(piece)
+    }
+  }
+
+  joined
+}
