@@ -36,3 +36,50 @@ pub fn model_loss(ray: Stroke, strokes: [Stroke]) -> Int {
 
   worst.values().sum()
 }
+
+// The shortest pieces that a stroke can be drawn as, from one point of the lattice to the next.
+pub fn bricks(stroke: Stroke) -> List<Stroke> {
+  (width, height) = (stroke.x2 - stroke.x1, stroke.y2 - stroke.y1)
+  count = width.gcd(height)
+  List.filled_by(count, at => {
+    (x1, y1) = (stroke.x1 + width / count * at, stroke.y1 + height / count * at)
+    Stroke { x1, y1, x2: x1 + width / count, y2: y1 + height / count, loss: stroke.loss }
+  })
+}
+
+fn reversed(stroke: Stroke) -> Stroke {
+  Stroke { ..stroke, x1: stroke.x2, y1: stroke.y2, x2: stroke.x1, y2: stroke.y1 }
+}
+
+// It's the same whichever way the brick runs.
+pub fn place(brick: Stroke) -> (Int, Int, Int, Int) {
+  min((brick.x1, brick.y1, brick.x2, brick.y2), (brick.x2, brick.y2, brick.x1, brick.y1))
+}
+
+// Up to `count` openings, each of which is a run of one wall's bricks.
+pub fn random_openings(edit rng: random.Rng, walls: [Stroke], count: Int) -> List<Stroke> {
+  var openings = List<Stroke>()
+  for _ in 0..count {
+    row = bricks(rng.choice(walls) else break)
+    if row.is_empty() { continue }
+    first = rng.below(row.size)
+    last = row[rng.between(first, row.size - 1)]
+    opening = Stroke { ..row[first], x2: last.x2, y2: last.y2, loss: rng.below(20) }
+    openings.push(if rng.chance(0.5) { opening } else { reversed(opening) })
+  }
+
+  openings
+}
+
+// Each brick of each wall has the greatest loss of the openings that it's in, or else the wall's.
+pub fn model_walls(walls: [Stroke], openings: [Stroke]) -> List<Stroke> {
+  var opened = Map<(Int, Int, Int, Int), Loss>()
+  for brick in openings.flat_map(opening => bricks(opening)) {
+    edit loss = opened.get_or_insert(place(brick), 0)
+    loss = max(loss, brick.loss)
+  }
+
+  walls
+    .flat_map(wall => bricks(wall))
+    .map(brick => Stroke { ..brick, loss: opened.get(place(brick)) else brick.loss })
+}

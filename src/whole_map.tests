@@ -3,7 +3,7 @@
 import random
 import server/scenarios { run_command }
 import ./main
-import ./strokes { Stroke, model_loss, random_stroke }
+import ./strokes { Stroke, model_loss, model_walls, random_openings, random_stroke }
 
 // Places are on the strokes' lattice, and powers and losses are in halves of a decibel.
 data Radio { x: Int, y: Int, power: Int, channel: Int }
@@ -17,11 +17,14 @@ data Floor {
   per_decade: Int,
   radios: List<Radio>,
   walls: List<Stroke>,
+  openings: List<Stroke>,
 }
 
 // Few powers and channels make ties and interference common, and the noise is often loud enough to
 // matter.
 fn random_floor(edit rng: random.Rng) -> Floor {
+  walls = List.filled_by(rng.below(12), _ => random_stroke(edit rng))
+  count = if rng.chance(0.5) { 0 } else { rng.between(1, 6) }
   Floor {
     spacing: [0.7, 1.0, 12.3][rng.below(3)],
     area: if rng.chance(0.5) {
@@ -39,7 +42,8 @@ fn random_floor(edit rng: random.Rng) -> Floor {
       power: [-7, 33, 40, 40][rng.below(4)],
       channel: [0, 1, 11][rng.below(3)],
     }),
-    walls: List.filled_by(rng.below(12), _ => random_stroke(edit rng)),
+    walls,
+    openings: random_openings(edit rng, walls, count),
   }
 }
 
@@ -71,6 +75,10 @@ fn Floor.lines(self) -> List<Text> {
     lines.push("wall {@ends_text(wall)} {decibels_text(wall.loss)}")
   }
 
+  for opening in @openings {
+    lines.push("opening {@ends_text(opening)} {decibels_text(opening.loss)}")
+  }
+
   lines
 }
 
@@ -80,7 +88,7 @@ fn Floor.milliwatts(self, radio: Radio, x: Int, y: Int) -> F64 {
   meters = F64((x - radio.x).pow(2) + (y - radio.y).pow(2)).sqrt() * @spacing
   spreading = linear(@at_one_meter) * max(meters, 1.0).pow(F64(@per_decade) / 20.0)
   ray = Stroke { x1: radio.x, y1: radio.y, x2: x, y2: y, loss: 0 }
-  linear(radio.power) / spreading / linear(model_loss(ray, @walls))
+  linear(radio.power) / spreading / linear(model_loss(ray, model_walls(@walls, @openings)))
 }
 
 // A strongest radio's ratio, and what it would be against the noise alone.

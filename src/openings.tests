@@ -1,0 +1,115 @@
+// These read whole plans, since reading is what joins the walls and cuts the openings.
+import random
+import ./geometry { Point }
+import ./plan_file
+import ./strokes { Stroke, bricks, model_loss, model_walls, place, random_openings, random_stroke }
+
+fn walls_of(lines: [Text]) -> List<Wall> {
+  start = "grid 0 0 0 0 1\nnoise 0\nloss-at-1m 0\nloss-per-decade 0\ntransmitter 0 0 0 1"
+  plan_file.parse("{start}\n{lines.join("\n")}").walls
+}
+
+// What the ray pays, in decibels, as it goes north from (x, -1) to (x, 1).
+fn loss_at(micrometers: Int, lines: [Text]) -> Int {
+  from = Point { x: micrometers, y: -1_000_000 }
+  walls.loss_along(Segment { from, to: Point { ..from, y: 1_000_000 } }, walls_of(lines))
+    / 1_000_000
+}
+
+test "a ray at an opening's end pays the greater loss, but only if the wall goes on" {
+  lines: List<Text> = ["wall 0 0 9 0 12", "opening {each("0", "0.0001", "-0.0001")} 0 2 0 3"]
+  expect [0, 1_999_899, 1_999_900, 2_000_100].map(x => loss_at(x, lines)) == [3, 3, 12, 12]
+  expect loss_at(2_000_000, lines + ["opening 2 0 4 0 5"]) == 5
+}
+
+test "a wall that meets or crosses an opening is still paid for" {
+  other: Text = each("wall 3 0 4 5 7", "wall 2 -1 4 1 7", "wall 3 0.0001 9 0.1 7")
+  expect loss_at(3_000_000, ["wall 0 0 9 0 12", "opening 2 0 4 0 1", other]) == 7
+}
+
+test "an opening opens a copy that covers only part of it, but not the other skin of a double wall" {
+  lines: List<Text> = ["wall 0 0 9 0 12", "opening 2 0 4 0 1"]
+  expect loss_at(3_500_000, lines + ["wall 3 0 9 0 20"]) == 1
+  expect loss_at(3_500_000, lines + ["wall 0 0.001 9 0.001 20"]) == 21
+}
+
+// A lattice whose points are twelve times as close as the strokes', so that walls have many.
+data Drawing { angle: F64, spacing: F64, decimals: Int }
+
+fn random_drawing(edit rng: random.Rng) -> Drawing {
+  Drawing {
+    angle: if rng.chance(0.3) { 0.0 } else { rng.float() * 7.0 },
+    spacing: F64(10).pow(2.0 * rng.float()) / 12.0,
+    decimals: [4, 6][rng.below(2)],
+  }
+}
+
+fn random_wall(edit rng: random.Rng) -> Stroke {
+  Stroke { x1, y1, x2, y2, loss } = random_stroke(edit rng)
+  Stroke { x1: 12 * x1, y1: 12 * y1, x2: 12 * x2, y2: 12 * y2, loss }
+}
+
+fn Drawing.point(self, x: Int, y: Int) -> Text {
+  (east, north) = (@spacing * @angle.cos(), @spacing * @angle.sin())
+  turned = [F64(x) * east - F64(y) * north, F64(x) * north + F64(y) * east]
+  turned.map(meters => meters.to_fixed(@decimals)).join(" ")
+}
+
+fn Drawing.line(self, keyword: Str, stroke: Stroke) -> Text {
+  "{keyword} {@point(stroke.x1, stroke.y1)} {@point(stroke.x2, stroke.y2)} {stroke.loss}"
+}
+
+// Half of the walls are drawn as two pieces.
+fn Drawing.walls(self, edit rng: random.Rng, strokes: [Stroke]) -> List<Text> {
+  var lines = List<Text>()
+  for stroke in strokes {
+    if rng.chance(0.5) and rng.choice(bricks(stroke)) is some(brick) {
+      lines.push(@line("wall", Stroke { ..stroke, x2: brick.x1, y2: brick.y1 }))
+      lines.push(@line("wall", Stroke { ..stroke, x1: brick.x1, y1: brick.y1 }))
+    } else {
+      lines.push(@line("wall", stroke))
+    }
+  }
+
+  lines
+}
+
+test "rays pay as in the model, however the plan is turned, rounded, cut and ordered" (seed: u64) {
+  var rng = random.new(seed)
+  drawing = random_drawing(edit rng)
+  var strokes = List.filled_by(8, _ => random_wall(edit rng))
+  copies = random_openings(edit rng, strokes, 3)
+  strokes.extend(copies)
+  openings = random_openings(edit rng, strokes, 8)
+
+  var lines = drawing.walls(edit rng, strokes) + openings.map(one => drawing.line("opening", one))
+  rng.shuffle(edit lines)
+  opened = walls_of(lines)
+  expected = model_walls(strokes, openings)
+  for _ in 0..40 {
+    ray = random_wall(edit rng)
+    line = walls_of([drawing.line("wall", ray)])[0].line
+    expect walls.loss_along(line, opened) == model_loss(ray, expected) * 1_000_000
+  }
+}
+
+test "an opening is accepted just when walls of one loss have all of its bricks" (seed: u64) {
+  var rng = random.new(seed)
+  for _ in 0..20 {
+    drawing = random_drawing(edit rng)
+    whole = random_wall(edit rng)
+    opening = random_openings(edit rng, [whole], 1).pop() else continue
+    strokes = random_openings(edit rng, [whole], 5).map(run => Stroke { ..run, loss: run.loss % 2 })
+    is_along = [0, 1].any(loss => {
+      built = strokes.filter(stroke => stroke.loss == loss).flat_map(stroke => bricks(stroke))
+      bricks(opening).all(brick => built.any(other => place(other) == place(brick)))
+    })
+
+    lines = drawing.walls(edit rng, strokes) + [drawing.line("opening", opening)]
+    if is_along {
+      _ = walls_of(lines)
+    } else {
+      expect walls_of(lines) fails plan_file.Mistake { .. }
+    }
+  }
+}
