@@ -152,6 +152,15 @@ fn missing(keyword: Keyword) -> Mistake {
 }
 
 fn with_openings(take drawn: List<Wall>, listed: [Opening]) -> List<Wall> {
+  claim if listed.is_empty() { succeeds and result == drawn }
+  claim if not listed.is_empty() {
+    whole = joints.join(drawn)
+    succeeds == listed.all(opening => openings.is_along_a_wall(opening.drawn.line, whole))
+      and if succeeds {
+        result == openings.cut_into(whole, listed.map(opening => opening.drawn))
+      }
+  }
+
   if listed.is_empty() { return drawn }
 
   walls = joints.join(drawn)

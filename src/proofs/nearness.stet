@@ -98,6 +98,54 @@ proof fn on_means_near(line: Segment, point: Point) {
   }
 }
 
+// The point is within 0.1 mm, on each axis, of the segment itself.
+pub spec fn is_within(point: Point, line: Segment) -> Bool {
+  any at: Fraction {
+    0 <= at.share <= at.whole and is_near(point, line, at.share, at.whole)
+  }
+}
+
+pub proof fn holds_just_what_is_near(line: Segment, point: Point) {
+  claim line.holds(point) == is_within(point, line)
+
+  prove every at: Fraction {
+    if 0 <= at.share <= at.whole and is_near(point, line, at.share, at.whole) { line.holds(point) }
+  } by {
+    near_is_on(point, line, at.share, at.whole)
+    near_is_between(line.from.x, line.to.x, point.x, at)
+    near_is_between(line.from.y, line.to.y, point.y, at)
+  }
+
+  if line.holds(point) {
+    if point.is_close_to(line.from) {
+      near_means_within(point, line, Fraction { share: 0, whole: 1 })
+    } else if point.is_close_to(line.to) {
+      near_means_within(point, line, Fraction { share: 1, whole: 1 })
+    } else {
+      position_is_near(line, point)
+      near_means_within(point, line, Fraction { share: line.position(point), whole: line.extent() })
+    }
+  }
+}
+
+proof fn position_is_near(line: Segment, point: Point) {
+  require line.extent() > 0, line.side(point) == :on
+  claim is_near(point, line, line.position(point), line.extent())
+
+  nearest_is_near(line, point)
+}
+
+proof fn near_means_within(point: Point, line: Segment, at: Fraction) {
+  require 0 <= at.share <= at.whole, is_near(point, line, at.share, at.whole)
+  claim is_within(point, line)
+}
+
+proof fn near_is_between(from: Int, to: Int, near: Int, at: Fraction) {
+  require 0 <= at.share <= at.whole, at.whole > 0
+  require ((near - from) * at.whole - (to - from) * at.share).abs() <= 100 * at.whole
+  claim min(from, to) - 100 <= near <= max(from, to) + 100
+}
+
 // The offset from the wall of the ray's point at `share / whole`, times `whole`.
 pub spec fn offset_along(line: Segment, ray: Segment, share: Int, whole: Int) -> Int {
   line.offset(ray.from) * (whole - share) + line.offset(ray.to) * share
