@@ -131,8 +131,6 @@ pub proof fn holds_just_what_is_near(line: Segment, point: Point) {
 proof fn position_is_near(line: Segment, point: Point) {
   require line.extent() > 0, line.side(point) == :on
   claim is_near(point, line, line.position(point), line.extent())
-
-  nearest_is_near(line, point)
 }
 
 proof fn near_means_within(point: Point, line: Segment, at: Fraction) {
