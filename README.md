@@ -26,6 +26,7 @@ Each line has one item, in any order, and `#` starts a comment. Lengths are in m
 | `loss-per-decade DB` | The loss for each tenfold increase in distance | one |
 | `transmitter X Y DBM CHANNEL [fixed]` | A transmitter's place, power and channel number. With `fixed`, its channel is never changed | one or more |
 | `wall X1 Y1 X2 Y2 DB` | A straight wall, and the loss for crossing it | any number |
+| `opening X1 Y1 X2 Y2 DB` | A door, window or hatch along a wall, and the loss for crossing there | any number |
 | `usable DB` | The least ratio that's usable, which is otherwise 20 | at most one |
 
 At d meters, a signal is `power - loss-at-1m - loss-per-decade × log10(d) - the walls crossed`.
@@ -52,6 +53,28 @@ Nearer than a meter, d counts as 1.
 
 Time grows with spots × transmitters × walls. 40,000 spots, 40 transmitters and 1,250 walls take
 about 5 seconds on four cores.
+
+## Doors and windows
+    wall 5 -5 5 5 12
+    opening 5 -1 5 2 2
+
+Trace each wall whole, and draw its openings on top, before or after it. The map, the report and the
+channels are what they'd be if you had cut each opening out by hand, and drawn it in the gap as a wall.
+
+- **A ray through an opening** pays its loss in place of the wall's, whether that's less or more.
+  Where the opening ends and the wall goes on, it pays the greater of the two, once.
+- **Both ends must be on the wall,** within 0.1 mm on each axis, and may reach its ends. An opening
+  that isn't along a wall, or has no length, is a mistake, and the message gives its line.
+- **A wall that's drawn in pieces** with the same loss is one wall, so an opening may span a joint.
+  Where the loss changes, draw an opening on each side.
+- **A wall that's drawn twice** is opened in both copies. Where openings overlap, the greater loss
+  applies.
+- **An opening in a slanted wall needs four decimals, and should have six.** With four, on the wall's
+  ends too, it's accepted, and with three it may be refused. But its ends become joints in the wall,
+  so with four they occasionally change a few spots, as any rounded joint does.
+
+Each opening costs as much time as two more walls. Finding their walls takes a time that grows with
+openings × walls: 3 seconds for 10,000 in 20,000 walls, and a minute for 50,000 in 100,000.
 
 ## The report
     $ tmp/signal-map --report examples/office.plan
@@ -92,7 +115,8 @@ the square of the transmitters that aren't fixed: 500 take about 40 seconds, and
 
 ## What's proved
 These hold for the plan as it has been read, with its places in whole micrometers. "Within 0.1 mm" is
-on each axis.
+on each axis. By then any openings have been cut out, and count as walls. So in a plan that has
+openings, what's said of walls is about the pieces that the cutting leaves.
 
 **Every spot gets a ratio.** Reading any input ends in a plan or a message. For every plan and every
 spot, the calculation ends in a finite ratio that can be printed. That takes enough memory, and a
@@ -119,6 +143,17 @@ rest is about those finished calculations.
   the ray still passes within 0.1 mm of that same point. So a corner is still a corner, and a wall
   that the transmitter or the spot was meant to be on is still free.
 
+**Openings.** If a plan has any, the pieces of each wall are first joined, which is only tested. These
+are about the joined walls.
+- An opening that has a length, and both ends within 0.1 mm of one wall, is accepted. One that's
+  accepted has walls along all of it, to within 0.2 mm of where each of those stops.
+- Each opening becomes a wall with its own loss. Every other wall that's left is a piece of one that
+  was there, with that one's loss, and with both ends within 0.1 mm of it.
+- No piece of a wall reaches into an opening whose ends are on that wall.
+- A wall loses nothing but the stretches that openings are found to run along, and up to 0.2 mm
+  beside each. If none is found, it's unchanged.
+- With no openings, the walls aren't joined or cut at all.
+
 **The ratio**
 - Each transmitter gives one signal: its power, less the loss over distance and the walls' loss.
 - The ratio is a strongest signal's, against the noise and all the others on its channel, and no
@@ -144,12 +179,15 @@ rest is about those finished calculations.
 that's found in any line ends in exit code 1, with a message.
 
 ## What's only tested
-- The whole printed map, with several transmitters, channels and walls. It's compared with a model
-  that uses milliwatts and exact fractions.
+- The whole printed map, with several transmitters, channels, walls and openings. It's compared with
+  a model that uses milliwatts and exact fractions.
 - The distance and its loss, and the accuracy of the sum of powers.
 - Redrawing a slanted wall at a joint that had to be rounded, and a ray along a rounded wall. Those
   are compared with exact fractions, at four decimals and with the whole 0.1 mm of error. Their rays
   either meet a corner or miss it clearly, and one that misses by about 0.1 mm can go either way.
+- That a plan with openings gives the same answers as one that's cut by hand, and that reordering or
+  redrawing its walls changes nothing. That goes too for opening a copy that covers only part of an
+  opening, leaving alone a wall that just meets or crosses one, and which joints one may span.
 - What each line of a plan means, and which lines are mistakes.
 - Laying out the grid and writing the CSV, with the report's percents.
 - Which transmitter's row a spot is counted in, and whether an unusable spot is weak or jammed.
