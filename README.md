@@ -114,14 +114,18 @@ and twice that with `--report`. At the limit, expect half a minute and 500 MB. T
 the square of the transmitters that aren't fixed: 500 take about 40 seconds, and 1,000 take minutes.
 
 ## What's proved
-These hold for the plan as it has been read, with its places in whole micrometers. "Within 0.1 mm" is
-on each axis. By then any openings have been cut out, and count as walls. So in a plan that has
-openings, what's said of walls is about the pieces that the cutting leaves.
+The proofs are about the calculation, between reading the plan and printing the answer. "Within
+0.1 mm" is on each axis.
 
-**Every spot gets a ratio.** Reading any input ends in a plan or a message. For every plan and every
-spot, the calculation ends in a finite ratio that can be printed. That takes enough memory, and a
-`log10` and a `pow` whose answers are in range, which is checked on every call and not proved. The
-rest is about those finished calculations.
+**In a plan with openings, the rules about walls are proved only of the pieces left after cutting,**
+and not of the walls as you drew them. That matters when an opening is rounded off its wall, since
+cutting it bends the wall. A transmitter that was on the wall may then be behind it, and adding a
+wall in line with that one may lower a loss. Either can change half the map (see REVIEWS.md).
+
+**Every spot gets a ratio.** Reading any input ends in a plan or a message, and every spot of a plan
+gets a finite ratio. That takes enough memory, and a `log10` and a `pow` whose answers are in range,
+which is checked on every call. The report and the choice of channels aren't proved to finish, so
+their rules are about the runs that do.
 
 **Redrawing**
 - Reordering the walls changes no spot's ratio.
@@ -129,30 +133,29 @@ rest is about those finished calculations.
 - Neither of those changes any of the report's counts, or the channels that are chosen.
 
 **Walls and corners**
-- A wall is in a ray's way just when it comes within 0.1 mm of the ray, unless the ray starts or ends
-  within 0.1 mm of the wall's line, or both of the wall's ends are that near the ray's line.
+- A wall is in a ray's way just when it comes within 0.1 mm of the ray, unless the ray starts on it,
+  ends on it or runs along it. "On" is within 0.1 mm of the wall's line, and "along" is with both of
+  the wall's ends that near the ray's line.
 - A ray pays at least the loss of each wall in its way, and no more than all of those together.
 - Adding walls never lowers a ray's loss.
 - Walls that pass within 0.1 mm of one point of a ray are a corner. Whatever else is in the plan, a
   corner adds no more than its greatest loss.
-- If the walls in a ray's way are met at separate places, its whole loss is the sum of the greatest
-  loss at each. Two places are separate if, between them, two micrometers of the ray are over 0.1 mm
-  from their walls' lines. A centimeter between them is enough, unless the ray meets a wall at under
-  5 degrees. With any other walls added, the ray still pays at least that sum.
-- If a wall, a transmitter and a spot are each right to four decimals, a wall that was meant to meet
-  the ray still passes within 0.1 mm of that same point. So a corner is still a corner, and a wall
-  that the transmitter or the spot was meant to be on is still free.
+- A ray that meets its walls at separate places pays the greatest loss at each, added up. Places a
+  centimeter apart are separate, unless the ray meets a wall at under 5 degrees.
+- Rounding walls, transmitters and spots to four decimals leaves a corner a corner. A wall that the
+  transmitter or the spot was on is still free.
 
-**Openings.** If a plan has any, the pieces of each wall are first joined, which is only tested. These
-are about the joined walls.
-- An opening that has a length, and both ends within 0.1 mm of one wall, is accepted. One that's
-  accepted has walls along all of it, to within 0.2 mm of where each of those stops.
-- Each opening becomes a wall with its own loss. Every other wall that's left is a piece of one that
-  was there, with that one's loss, and with both ends within 0.1 mm of it.
-- No piece of a wall reaches into an opening whose ends are on that wall.
-- A wall loses nothing but the stretches that openings are found to run along, and up to 0.2 mm
-  beside each. If none is found, it's unchanged.
-- With no openings, the walls aren't joined or cut at all.
+**Openings.** Before cutting, a wall that's drawn in pieces is joined into one. Joining is only
+tested, and these rules are about the joined walls.
+- An opening that has a length, and both ends within 0.1 mm of one wall, counts as along a wall.
+- An opening that's accepted has walls along all of it, give or take 0.2 mm where each wall stops.
+- Each opening becomes a wall with its own loss. Every other piece that's left has the loss of the
+  wall it came from, and both ends within 0.1 mm of that wall.
+- An opening is cut out of every wall that both of its ends are within 0.1 mm of. A second copy of the
+  wall that's a little further from one end may stay shut, with no message (see REVIEWS.md).
+- Cutting takes nothing from a wall but its openings, and up to 0.2 mm beside each. A wall with no
+  opening along it is unchanged.
+- In a plan with no openings, the walls aren't joined or cut at all.
 
 **The ratio**
 - Each transmitter gives one signal: its power, less the loss over distance and the walls' loss.
@@ -172,8 +175,8 @@ are about the joined walls.
 - If each was fixed or on a listed channel already, the channels either stay as they were, or give
   a map with more usable spots. That's checked on every call, by counting both as the map does, and
   the plan's own channels are kept unless the new ones gain. The check is proved, and not the search.
-- A plan is refused just when its spots × transmitters are over 20 million, with exit code 1 and a
-  message.
+- A plan with no mistakes is refused just when its spots × transmitters are over 20 million, with
+  exit code 1 and a message.
 
 **Mistakes.** No map, report or plan is begun until the whole plan has been accepted. A mistake
 that's found in any line ends in exit code 1, with a message.
@@ -188,9 +191,11 @@ that's found in any line ends in exit code 1, with a message.
 - That a plan with openings gives the same answers as one that's cut by hand, and that reordering or
   redrawing its walls changes nothing. That goes too for opening a copy that covers only part of an
   opening, leaving alone a wall that just meets or crosses one, and which joints one may span.
-- What each line of a plan means, and which lines are mistakes.
+- What each line of a plan means, which lines are mistakes, and that every wall and opening that's
+  read gets to the calculation.
 - Laying out the grid and writing the CSV, with the report's percents.
 - Which transmitter's row a spot is counted in, and whether an unusable spot is weak or jammed.
 - That the choice is the best, with its order among equals, or beyond 100,000 that no move or swap
   gains. Small plans are compared with the report for each choice, or for each move and swap.
-- Reading the list of channels, and rewriting only the plan's channel numbers that change.
+- Reading the list of channels, printing the plan or its report with the ones that were chosen, and
+  rewriting only the channel numbers that change.
