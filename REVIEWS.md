@@ -84,3 +84,62 @@ limit of 20 million. Run it with `--channels 1,2,3,4,5,6,7,8,9,10`.
 - An opening across a gap, or a change of loss, is refused with its line number.
 - A joint with three decimals, a ray almost along a wall and a spot on a wall do as README.md says.
   The owner has already chosen to keep those.
+
+## 2027-01-06, at a2f259a
+
+A second look at the same code, so the three bugs above still stand. The short plans need the same
+three lines as those above.
+
+### Bugs
+
+**1. Redrawing a slanted wall can change half the map, however many decimals the joint has.**
+
+    grid 2 -2 2 4 6
+    transmitter 2 0.857 20 1
+    wall 0 0 4 1.714286 12
+    wall 4 1.714286 7 3 12
+
+- Right: the same as with the one `wall 0 0 7 3 12`, which gives 70.00 at both spots. SPEC.md says
+  that redrawing a wall never changes the map. NOTES.md excepts a rounded joint, but this one has the
+  six decimals that README.md asks for. README.md says that four may change "a few spots", and that
+  it takes three to move a wall off a transmitter. This transmitter is on the wall to the millimeter.
+- Seen: 58.00 at (2, 4), with no message, and the same with the joint at 1.714285714285714. With
+  `grid 0 -2 7 5 0.25`, 418 of 841 spots get 12 dB worse. With `usable 60` too, the report falls from
+  100.0 to 50.2 percent.
+- A six-decimal door does it too. On the whole wall, `opening 4 1.714286 5 2.142857 2` makes 418 spots
+  12 dB worse. So this is related to bug 2 above, and shows that six decimals don't avoid that one.
+- The joint can also get a good plan refused. `opening 2 0.857 2.8 1.2 2` is accepted on the whole
+  wall, but on the two pieces it "doesn't lie along a wall".
+- Of 4,000 random walls with their ends on tenths of a meter, and a transmitter on each to the
+  millimeter, a six-decimal joint changed over 20 of the 425 spots in 7, and a four-decimal one did in
+  129. With the transmitter to the centimeter, a four-decimal joint did in 8, and with it to four
+  decimals, in none.
+
+### For the owner to decide
+- **A slanted wall that's drawn twice to the millimeter can be paid for twice, all along the copy.**
+  README.md warns of this only for a corner, which costs a few spots. Take `grid 0 -2 9 6 0.25`,
+  `transmitter 4 -2 20 1`, `wall 0 0 9 3 12` and a room's copy, `wall 1 0.333 7 2.333 12`. Then 630 of
+  1,221 spots pay 24 dB. `opening 3 1 4.5 1.5 2` is accepted, but leaves the copy shut, so (4, 6)
+  shows 56.00 and not 68.00. Four decimals mend both. Should walls this near each other be one wall,
+  or get a message?
+- **Just past 100,000 choices, the channels can be far from the best.** The ticket allows it, but
+  README.md doesn't say by how much. In 200 random offices with eleven transmitters on three channels,
+  91 missed the best, and 7 missed it by over a tenth of its usable spots. Six of those had no walls.
+  One has `grid 0 0 30 30 2`, `noise -95`, `loss-at-1m 40`, `loss-per-decade 30`, and 20 dBm on
+  channel 1 at (13, 1), (28, 5), (28, 1), (9, 3), (27, 24), (30, 25), (26, 17), (0, 7), (14, 8),
+  (6, 25) and (14, 5). `--channels 1,6,11` gives it 75 usable spots. Marking the last one `fixed`
+  gives 103, since all choices are then tried. Is that good enough?
+
+### Tried, with nothing found
+- 1,500 random plans with corners, doubled walls, overlapping openings and transmitters on walls. Each
+  was turned to a slant, moved up to 999 km and rounded, to four decimals and to six. Every one was
+  accepted, and kept its map.
+- 300 small plans made to put ratios at the threshold or midway between hundredths, with ties. The
+  choice, and the report's usable count, matched a count from the printed map of every choice.
+- `--channels` on lines with form feeds, control characters and Unicode spaces. Numbers with
+  exponents, signs, commas or 400 digits, and channels at and past the largest.
+- Odd file names and options, a named pipe that pauses, input that's 40 seconds late, closed input and
+  output, and the program piped into itself twice.
+- On 40,000 spots: 500 transmitters on 3, 9 or 25 channels took 22 to 34 seconds. Ten among 490 fixed
+  ones, a list of 10,000 channels, and a report with 200 that tie everywhere each took 3 seconds or
+  less. None needed over 525 MB. A row or a column of a million spots took under a second.
