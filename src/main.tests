@@ -365,3 +365,42 @@ test "a mistyped opening gets a message with its line, and no other output" with
       == CommandResult { exit_code: 1, stderr: message }
   })
 }
+
+// With these lines, a spot shows 70 dB less its walls.
+const no_fading = "noise -90\nloss-at-1m 40\nloss-per-decade 0"
+
+fn expect_map(lines: Str, map: Str) {
+  with_tool(() => {
+    expect run_command("", input: "{no_fading}\n{lines}") == CommandResult { stdout: map }
+  })
+}
+
+test "a rounded door doesn't take a transmitter off its wall" with scenarios {
+  four_decimals = """
+    grid 10 -2 10 2 4
+    transmitter 10.2396 0.1773 20 1
+    wall 1.068 0.2803 17.067 0.1005 12
+    opening 11.7336 0.1604 12.6335 0.1503 2
+    """
+  six_decimals = """
+    grid 2 -2 2 4 6
+    transmitter 2 0.857 20 1
+    wall 0 0 7 3 12
+    opening 4 1.714286 5 2.142857 2
+    """
+  (plan, map) = each(
+    (four_decimals, "y/x,10\n2,70.00\n-2,70.00\n"),
+    (six_decimals, "y/x,2\n4,70.00\n-2,70.00\n"),
+  )
+  expect_map(plan, map)
+}
+
+test "a rounded door doesn't put a transmitter on a wall that's made longer" with scenarios {
+  plan = """
+    grid 0 1 10 1 10
+    transmitter 5.00015 1 20 1
+    wall 5 0 5 10 12
+    opening 5.0001 8 5.0001 9 2
+    """
+  expect_map("{plan}\n{each("", "wall 5 -10 5 0 12")}", "y/x,0,10\n1,58.00,70.00\n")
+}
