@@ -1,0 +1,173 @@
+// The rules that must hold however an opening is rounded. These plans crowd their walls, openings
+// and rays into a fraction of a millimeter around one line, so that many are at a tolerance's edge.
+import random
+import ./geometry { Point, Segment }
+import ./plan_file
+import ./walls { Wall, loss_along }
+
+fn line_of(keyword: Str, wall: Wall) -> Text {
+  Segment { from, to } = wall.line
+  numbers = [Int(from.x), from.y, to.x, to.y, wall.loss]
+  "{keyword} {numbers.map(millionths => "{millionths}e-6").join(" ")}"
+}
+
+data Sketch { walls: List<Wall>, openings: List<Wall> = [] }
+
+fn Sketch.read(self) -> List<Wall> {
+  start = "grid 0 0 0 0 1\nnoise 0\nloss-at-1m 0\nloss-per-decade 0\ntransmitter 0 0 0 1"
+  lines = @walls.map(wall => line_of("wall", wall)) + @openings.map(one => line_of("opening", one))
+  plan_file.parse("{start}\n{lines.join("\n")}").walls
+}
+
+fn Sketch.is_accepted(self) -> Bool {
+  _ = @read() catch _ { return false }
+  true
+}
+
+fn wall_between(from: Point, to: Point, loss: Int) -> Wall {
+  Wall { line: Segment { from, to }, loss }
+}
+
+const origin = Point { x: 0, y: 0 }
+
+fn nudged(edit rng: random.Rng, point: Point, most: Int) -> Point {
+  Point { x: point.x + rng.between(-most, most), y: point.y + rng.between(-most, most) }
+}
+
+// Points that are exactly in line, so that a wall can be redrawn or made longer.
+data Row { start: Point, step: Point }
+
+fn Row.at(self, steps: Int) -> Point {
+  Point { x: @start.x + steps * @step.x, y: @start.y + steps * @step.y }
+}
+
+// Each wall goes from its row's start for some number of steps.
+data Tangle { sketch: Sketch, rows: List<(Row, Int)> }
+
+fn random_tangle(edit rng: random.Rng) -> Tangle {
+  var main = Row { start: origin, step: nudged(edit rng, origin, Int(10).pow(rng.between(1, 6))) }
+  if rng.chance(0.3) { main.step.y = 0 }
+  var sketch = Sketch { walls: [] }, rows = List<(Row, Int)>(), end = origin
+  for _ in 0..rng.between(1, 6) {
+    row = Row {
+      start: if rng.chance(0.5) { end } else { nudged(edit rng, main.at(rng.below(30)), 150) },
+      step: nudged(edit rng, main.step, [0, 2, 10, 50, 5000][rng.below(5)]),
+    }
+
+    steps = rng.between(2, [3, 30][rng.below(2)])
+    end = row.at(steps)
+    rows.push((row, steps))
+    sketch.walls.push(wall_between(row.start, end, [7, 12, 12][rng.below(3)]))
+  }
+
+  for _ in 0..12 {
+    first = rng.below(30)
+    ends = [first, first + rng.between(-12, 12)].map(steps => nudged(edit rng, main.at(steps), 100))
+    sketch.openings.push(wall_between(ends[0], ends[1], rng.below(20)))
+    if not sketch.is_accepted() { _ = sketch.openings.pop() }
+  }
+
+  Tangle { sketch, rows }
+}
+
+fn near_an_end(edit rng: random.Rng, sketch: Sketch) -> Point {
+  one = rng.choice(sketch.walls + sketch.openings) else panic("there's a wall")
+  nudged(edit rng, if rng.chance(0.5) { one.line.from } else { one.line.to }, 250)
+}
+
+// It starts at or passes the end of a wall or an opening, and often almost runs along them.
+fn random_ray(edit rng: random.Rng, sketch: Sketch) -> Segment {
+  start = near_an_end(edit rng, sketch)
+  aim = if rng.chance(0.3) { near_an_end(edit rng, sketch) } else { nudged(edit rng, start, 9000) }
+  row = Row { start, step: Point { x: aim.x - start.x, y: aim.y - start.y } }
+  Segment { from: row.at(-rng.below(3)), to: row.at(rng.between(1, 3)) }
+}
+
+// These two use floats, and none of the program's geometry.
+fn distance(point: Point, line: Segment) -> F64 {
+  (run, rise) = (F64(line.to.x - line.from.x), F64(line.to.y - line.from.y))
+  (x, y) = (F64(point.x - line.from.x), F64(point.y - line.from.y))
+  if line.from == line.to { return x.hypot(y) }
+  share = ((x * run + y * rise) / (run * run + rise * rise)).clamp(0.0, 1.0)
+  (x - share * run).hypot(y - share * rise)
+}
+
+fn straddles(line: Segment, other: Segment) -> Bool {
+  (run, rise) = (F64(other.to.x - other.from.x), F64(other.to.y - other.from.y))
+  turns = [line.from, line.to].map(
+    end => run * F64(end.y - other.from.y) - rise * F64(end.x - other.from.x)
+  )
+  turns[0] * turns[1] < 0.0
+}
+
+fn are_a_millimeter_apart(a: Segment, b: Segment) -> Bool {
+  gaps = [distance(a.from, b), distance(a.to, b), distance(b.from, a), distance(b.to, a)]
+  gaps.all(gap => gap > 1000.0) and not (straddles(a, b) and straddles(b, a))
+}
+
+test "a ray that's a millimeter from every opening pays as if there were none" (seed: u64) {
+  var rng = random.new(seed)
+  sketch = random_tangle(edit rng).sketch
+  opened = sketch.read()
+  for _ in 0..300 {
+    ray = random_ray(edit rng, sketch)
+    if sketch.openings.all(opening => are_a_millimeter_apart(ray, opening.line)) {
+      expect loss_along(ray, opened) == loss_along(ray, sketch.walls)
+    }
+  }
+}
+
+test "adding a wall never lowers a ray's loss, even if it makes another longer" (seed: u64) {
+  var rng = random.new(seed)
+  Tangle { sketch, rows } = random_tangle(edit rng)
+  for at, (row, _) in rows {
+    longer = wall_between(row.at(-rng.below(9)), row.at(rng.below(40)), sketch.walls[at].loss)
+    sketches = [
+      Sketch { ..sketch, walls: sketch.walls.filter(wall => wall != sketch.walls[at]) },
+      sketch,
+      Sketch { ..sketch, walls: sketch.walls + [longer] },
+    ]
+    plans = sketches.filter(one => one.is_accepted()).map(one => one.read())
+    for _ in 0..200 {
+      ray = random_ray(edit rng, sketch)
+      expect plans.map(plan => loss_along(ray, plan)).is_sorted()
+    }
+  }
+}
+
+test "reordering walls, or redrawing them at exact joints, changes no ray's loss" (seed: u64) {
+  var rng = random.new(seed), pieces = List<Wall>()
+  Tangle { sketch, rows } = random_tangle(edit rng)
+  for at, (row, steps) in rows {
+    joint = row.at(rng.between(1, steps - 1))
+    pieces.extend([0, steps].map(end => wall_between(row.at(end), joint, sketch.walls[at].loss)))
+  }
+
+  rng.shuffle(edit pieces)
+  (whole, redrawn) = (sketch.read(), Sketch { ..sketch, walls: pieces }.read())
+  for _ in 0..300 {
+    ray = random_ray(edit rng, sketch)
+    expect loss_along(ray, redrawn) == loss_along(ray, whole)
+  }
+}
+
+test "an opening that's beside its wall counts as one cut by hand exactly on it" (seed: u64) {
+  var rng = random.new(seed)
+  row = Row { start: origin, step: Point { x: rng.between(-5, 5), y: rng.between(1, 5) } }
+  [a, b, c, d] =
+    [0, 1, 2, 3].map(at => row.at(200_000 * at + rng.below(199_000))) else panic("four")
+  square = Point { x: -row.step.y, y: row.step.x }
+  ends = [b, c].map(start => Row { start, step: square }.at(rng.between(-20, 20)))
+  loss = rng.below(20)
+  sketch = Sketch {
+    walls: [wall_between(a, d, 12)],
+    openings: [wall_between(ends[0], ends[1], loss)],
+  }
+
+  by_hand = [wall_between(a, b, 12), wall_between(b, c, loss), wall_between(c, d, 12)]
+  opened = sketch.read()
+  for _ in 0..300 {
+    ray = random_ray(edit rng, sketch)
+    expect loss_along(ray, opened) == loss_along(ray, by_hand)
+  }
+}
