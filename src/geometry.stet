@@ -25,6 +25,15 @@ type Offset = i128 where -max_offset <= it <= max_offset
 
 pub type Side = left | on | right
 
+fn side_of(offset: i128, margin: i128) -> Side {
+  require margin >= 0
+
+  if offset > margin { :left } else if offset < -margin { :right } else { :on }
+}
+
+// How far along a segment something is, from 0 at its start to its extent at its end.
+pub type Position = Int where 0 <= it <= 4 * max_coordinate
+
 // How far the point is to the left of the line, times the segment's length.
 pub fn Segment.offset(self, point: Point) -> Offset {
   i128(@to.x - @from.x) * (point.y - @from.y) - i128(@to.y - @from.y) * (point.x - @from.x)
@@ -37,9 +46,12 @@ pub fn Segment.extent(self) -> Int { (@to.x - @from.x).abs() + (@to.y - @from.y)
 pub fn Segment.margin(self) -> Int { tolerance * @extent() }
 
 // The line goes on past the segment's ends. Every point is on a segment that has no length.
-pub fn Segment.side(self, point: Point) -> Side {
-  offset = @offset(point)
-  if offset > @margin() { :left } else if offset < -@margin() { :right } else { :on }
+pub fn Segment.side(self, point: Point) -> Side { side_of(@offset(point), @margin()) }
+
+// The same, for the point that's exactly at this position along another segment.
+pub fn Segment.side_at(self, other: Segment, at: Position) -> Side {
+  offset = @offset(other.from) * (other.extent() - at) + @offset(other.to) * at
+  side_of(offset, i128(@margin()) * other.extent())
 }
 
 // Whether the point is on the line, and not past either end.

@@ -6,10 +6,12 @@
 import ./crossings { Touch }
 import ./decibels { Loss }
 import ./geometry { Point, Segment }
+import ./stretches { Stretch }
 
 part proofs/charges, proofs/nearness, proofs/places, proofs/redrawing, proofs/rounding
 
-pub data Wall { line: Segment, loss: Loss }
+// Each piece of a wall that has openings keeps the whole line, and stands on just a stretch of it.
+pub data Wall { line: Segment, loss: Loss, stretch: Stretch? = none }
 
 pub const max_walls = crossings.max_touches
 
@@ -20,6 +22,9 @@ fn Wall.touch(self, ray: Segment) -> Touch? {
 
   // The wall is all to one side, or the ray runs along it.
   if ray.side(@line.from) == ray.side(@line.to) { return none }
+  if @stretch is some(own) and ray.side_at(@line, own.start) == ray.side_at(@line, own.end) {
+    return none
+  }
 
   // The ray doesn't get as far as the wall, or it starts or ends on it.
   if not @line.separates(ray.from, ray.to) { return none }

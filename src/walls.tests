@@ -90,6 +90,23 @@ test "a wall that's drawn twice pays once, and one with no length is free" {
   expect loss_along(segment(2, 0, 2, 0), [wall(2, -1, 2, 1, 3)]) == 0
 }
 
+test "a stretch of a wall costs what a wall between the same two points would" (seed: u64) {
+  var rng = random.new(seed)
+  for _ in 0..200 {
+    (run, rise) = (rng.between(-9, 9), rng.between(-9, 9))
+    start = rng.below(100)
+    end = rng.between(start, 100)
+    points = [0, start, end, 100].map(steps => Point { x: steps * run, y: steps * rise })
+    step = run.abs() + rise.abs()
+    stretch = Stretch { start: start * step, end: end * step }
+    piece = Wall { line: Segment { from: points[0], to: points[3] }, loss: 3, stretch }
+    drawn = Wall { line: Segment { from: points[1], to: points[2] }, loss: 3 }
+    ends = List.filled_by(2, _ => Point { x: rng.between(-999, 999), y: rng.between(-999, 999) })
+    ray = Segment { from: ends[0], to: ends[1] }
+    expect piece.touch(ray) == drawn.touch(ray)
+  }
+}
+
 test "the longest ray and wall don't overflow" {
   expect loss_along(segment(-1e6, -1e6, 1e6, 1e6), [wall(-1e6, 1e6, 1e6, -1e6, 3)]) == 3
 }
