@@ -7,7 +7,7 @@ pub const max_coordinate = 1_000_000_000_000
 
 // How far a point may be from a line that it was meant to be on, on each axis. This is 0.1 mm, and
 // has to cover the rounding of both.
-const tolerance = 100
+pub const tolerance = 100
 
 pub type Coordinate = Int where -max_coordinate <= it <= max_coordinate
 pub data Point { x: Coordinate, y: Coordinate }
@@ -21,7 +21,7 @@ pub fn Point.is_close_to(self, other: Point) -> Bool {
 pub data Segment { from: Point, to: Point }
 
 const max_offset: i128 = 8 * i128(max_coordinate) * max_coordinate
-type Offset = i128 where -max_offset <= it <= max_offset
+pub type Offset = i128 where -max_offset <= it <= max_offset
 
 pub type Side = left | on | right
 
@@ -50,20 +50,45 @@ pub fn Segment.side(self, point: Point) -> Side { side_of(@offset(point), @margi
 
 // The same, for the point that's exactly at this position along another segment.
 pub fn Segment.side_at(self, other: Segment, at: Position) -> Side {
-  offset = @offset(other.from) * (other.extent() - at) + @offset(other.to) * at
+  offset = @offset(other.from) * other.extent() + (@offset(other.to) - @offset(other.from)) * at
   side_of(offset, i128(@margin()) * other.extent())
 }
 
 // Whether the point is on the line, and not past either end.
-pub fn Segment.holds(self, point: Point) -> Bool {
-  min(@from.x, @to.x) - tolerance <= point.x <= max(@from.x, @to.x) + tolerance
-    and min(@from.y, @to.y) - tolerance <= point.y <= max(@from.y, @to.y) + tolerance
-    and @side(point) == :on
+pub fn Segment.holds(self, point: Point, forgiven: u16 = tolerance) -> Bool {
+  min(@from.x, @to.x) - forgiven <= point.x <= max(@from.x, @to.x) + forgiven
+    and min(@from.y, @to.y) - forgiven <= point.y <= max(@from.y, @to.y) + forgiven
+    and @offset(point).abs() <= @extent() * forgiven
 }
 
 // How far along the line the point is, from 0 at the segment's start to its extent at its end.
 pub fn Segment.position(self, point: Point) -> Int {
   (@to.x - @from.x).sign() * (point.x - @from.x) + (@to.y - @from.y).sign() * (point.y - @from.y)
+}
+
+// The position of the line's nearest point, rounded. It may be past either end.
+pub fn Segment.foot(self, point: Point) -> Int {
+  require @extent() > 0
+
+  @advance(point.x - @from.x, point.y - @from.y)
+}
+
+// The furthest that a point's foot can go along the line, if the point is moved by the tolerance.
+pub fn Segment.slack(self) -> Position {
+  require @extent() > 0
+
+  @advance(tolerance * (@to.x - @from.x).sign(), tolerance * (@to.y - @from.y).sign())
+}
+
+type Shift = Int where -2 * max_coordinate <= it <= 2 * max_coordinate
+
+// How many positions a point's foot gains when the point is moved, rounded.
+fn Segment.advance(self, x: Shift, y: Shift) -> Int {
+  require @extent() > 0
+
+  (width, height) = (i128(@to.x - @from.x), i128(@to.y - @from.y))
+  square = width * width + height * height
+  Int(((width * x + height * y) * @extent() + square / 2).floor_div(square))
 }
 
 // Whether the points are on opposite sides of the line, with neither of them on it.

@@ -1,5 +1,5 @@
-// Undoes the redrawing of walls. Cutting an opening forgives rounding, and bends its wall as far as
-// the next joint, so the answer would otherwise depend on where the joints were.
+// Undoes the redrawing of walls. Whether a wall runs along an opening, and whether a stub is left
+// beside one, both depend on where it ends, so the answer would otherwise depend on the joints.
 import ./geometry { Point, Segment }
 import ./walls { Wall }
 

@@ -1,7 +1,9 @@
 // Doors, windows and hatches. Each is cut out of the walls that it lies along, and drawn in the gap
-// as a wall with its own loss, so nothing that traces a ray needs to know of them.
+// on the wall's own line, so nothing that traces a ray needs to know of them.
+import ./alignments { align }
 import ./geometry { Segment }
 import ./overlaps { has_length, is_held, overlap, uncovered }
+import ./stretches { Stretch }
 import ./walls { Wall }
 
 part proofs/openings
@@ -36,29 +38,30 @@ fn is_covered(line: Segment, walls: [Wall]) -> Bool {
   uncovered(line, walls.map(wall => wall.line)).is_empty()
 }
 
-fn what_is_left(wall: Wall, openings: [Wall]) -> List<Wall> {
-  claim every piece in result { is_left_of(piece, wall, openings) }
-  claim if is_unopened(wall, openings) { result == [wall] }
-  claim is_kept(wall, result, openings)
+// What's left of the wall, and its openings. Openings that overlap are all drawn, and a ray pays
+// once for them, as for a wall that's drawn twice.
+fn pieces_of(wall: Wall, openings: [Wall]) -> List<Wall> {
+  var drawn = List<Wall>(), gaps = List<Stretch>(), loss = wall.loss
+  for opening in openings {
+    // Rounded joints can turn a very short wall so far that it isn't parallel to its opening.
+    if alignments.surrounds(opening.line, wall.line) { loss = min(loss, opening.loss) }
 
-  uncovered(wall.line, openings.map(opening => opening.line)).map(line => Wall { ..wall, line })
+    alignment = align(opening.line, wall.line) else continue
+    if alignment.runs_along { gaps.push(alignment.near) }
+
+    // It's drawn even with no gap, or making a wall longer could take away its steel door.
+    drawn.push(Wall { line: wall.line, loss: opening.loss, stretch: alignment.near })
+  }
+
+  what_is_left(Wall { ..wall, loss }, gaps) + drawn
 }
 
-// Openings that overlap are all drawn. A ray pays once for them, as for a wall that's drawn twice.
+fn what_is_left(wall: Wall, gaps: [Stretch]) -> List<Wall> {
+  if gaps.is_empty() { return [wall] }
+  left = stretches.between(gaps, wall.line.extent(), wall.line.slack())
+  left.map(stretch => Wall { ..wall, stretch })
+}
+
 pub fn cut_into(walls: [Wall], openings: [Wall]) -> List<Wall> {
-  claim every opening in openings { result.has(opening) }
-
-  // All else that's drawn is a part of some wall that no opening replaces.
-  claim every piece in result {
-    openings.has(piece) or any wall in walls { is_left_of(piece, wall, openings) }
-  }
-
-  // Other walls are left alone, and no wall loses more than its openings.
-  claim every wall in walls {
-    if is_unopened(wall, openings) { result.has(wall) }
-  }
-
-  claim every wall in walls { is_kept(wall, result, openings) }
-
-  walls.flat_map(wall => what_is_left(wall, openings)) + openings
+  walls.flat_map(wall => pieces_of(wall, openings))
 }

@@ -22,6 +22,11 @@ test "a ray at an opening's end pays the greater loss, but only if the wall goes
   expect loss_at(2_000_000, lines + ["opening 2 0 4 0 5"]) == 5
 }
 
+test "an opening ends at its wall's nearest point, and not where it's written" {
+  lines: List<Text> = ["wall -0.5 -0.5 0.5 0.5 12", "opening 0.0001 -0.0001 0.3 0.3 3"]
+  expect [-200, 0, 100, 200].map(x => loss_at(x, lines)) == [12, 12, 12, 3]
+}
+
 test "a wall that meets or crosses an opening is still paid for" {
   other: Text = each("wall 3 0 4 5 7", "wall 2 -1 4 1 7", "wall 3 0.0001 9 0.1 7")
   expect loss_at(3_000_000, ["wall 0 0 9 0 12", "opening 2 0 4 0 1", other]) == 7
@@ -31,6 +36,36 @@ test "an opening opens a copy that covers only part of it, but not the other ski
   lines: List<Text> = ["wall 0 0 9 0 12", "opening 2 0 4 0 1"]
   expect loss_at(3_500_000, lines + ["wall 3 0 9 0 20"]) == 1
   expect loss_at(3_500_000, lines + ["wall 0 0.001 9 0.001 20"]) == 21
+}
+
+test "a wall that crosses an opening at a very shallow angle isn't opened" {
+  expect loss_at(3_000_000, ["wall 0 0 9 0 12", "opening 2 0 4 0 1", "wall 0 -0.003 6 0.003 7"])
+    == 7
+}
+
+test "a tiny piece of wall is opened, however rounding has turned it" {
+  joint = each("3.00005 0.000001", "3.002 0.0001", "3.0001 0.0001")
+  lines: List<Text> = [
+    "wall 0 0 3 0 12",
+    "wall 3 0 {joint} 12",
+    "wall {joint} 9 0 12",
+    "opening 2 0 4 0 1",
+  ]
+  for x in 2_999_800..3_002_200 by 25 { expect loss_at(x, lines) == 1 }
+}
+
+test "a tiny opening opens its wall, however rounding has turned it" {
+  expect loss_at(3_000_500, ["wall 0 0 9 0 12", "opening 3 0.0001 3.001 -0.0001 1"]) == 1
+}
+
+test "a ray along a steel door pays only for the wall that meets it" {
+  ray = Segment { from: Point { x: 0, y: each(0, 50) }, to: Point { x: 9_000_000, y: 0 } }
+  opened = walls_of(["wall 0 0 9 0 12", "opening 2 0 4 0 30", "wall 3 0 9 0.2 7"])
+  expect walls.loss_along(ray, opened) == 7_000_000
+}
+
+test "the longest wall and opening don't overflow" {
+  expect loss_at(0, ["wall -1e6 -1e6 1e6 1e6 12", "opening 1e6 1e6 -999999 -999999 1"]) == 1
 }
 
 // A lattice whose points are twelve times as close as the strokes', so that walls have many.
@@ -74,6 +109,11 @@ fn Drawing.walls(self, edit rng: random.Rng, strokes: [Stroke]) -> List<Text> {
   lines
 }
 
+fn passes_an_end(ray: Stroke, opening: Stroke) -> Bool {
+  ends = [(opening.x1, opening.y1), (opening.x2, opening.y2)]
+  ends.any(((x, y)) => (x - ray.x1) * (ray.y2 - ray.y1) == (y - ray.y1) * (ray.x2 - ray.x1))
+}
+
 test "rays pay as in the model, however the plan is turned, rounded, cut and ordered" (seed: u64) {
   var rng = random.new(seed)
   drawing = random_drawing(edit rng)
@@ -88,7 +128,15 @@ test "rays pay as in the model, however the plan is turned, rounded, cut and ord
   expected = model_walls(strokes, openings)
   for _ in 0..40 {
     ray = random_wall(edit rng)
-    line = walls_of([drawing.line("wall", ray)])[0].line
+
+    // An opening's end has its wall's rounding as well as its own, which leaves none for the ray.
+    decimals = if openings.any(opening => passes_an_end(ray, opening)) {
+      6
+    } else {
+      drawing.decimals
+    }
+
+    line = walls_of([Drawing { ..drawing, decimals }.line("wall", ray)])[0].line
     expect walls.loss_along(line, opened) == model_loss(ray, expected) * 1_000_000
   }
 }

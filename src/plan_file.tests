@@ -1,4 +1,5 @@
 import random
+import ./stretches { Stretch }
 
 const smallest = """
   grid 4 0 0 2 0.5
@@ -130,11 +131,18 @@ test "the limit counts the walls that there are once the openings are cut" {
   expect draft.finish(wall_limit: 2) fails Mistake { message: "the plan has more than 2 walls" }
 }
 
-test "an opening is read as if it had been cut out of its wall by hand" {
+test "an opening is cut out of its wall as it's read, and drawn in the gap" {
   plan = parse(
     "{smallest}\n{each("wall 0 0 9 0 4\nopening 3 0 2 0 1", "opening 3 0 2 0 1\nwall 0 0 9 0 4")}"
   )
-  expect plan == parse("{smallest}\nwall 0 0 2 0 4\nwall 3 0 9 0 4\nwall 3 0 2 0 1")
+  whole = parse("{smallest}\nwall 0 0 9 0 4")
+  pieces = [(0, 2, 4), (3, 9, 4), (2, 3, 1)].map(((start, end, loss)) => Wall {
+    line: whole.walls[0].line,
+    loss: loss * 1_000_000,
+    stretch: Stretch { start: start * 1_000_000, end: end * 1_000_000 },
+  })
+
+  expect plan == Plan { ..whole, walls: pieces }
 }
 
 test "an opening's ends may be 0.1 mm off its wall, and no further" {
