@@ -404,3 +404,26 @@ test "a rounded door doesn't put a transmitter on a wall that's made longer" wit
     """
   expect_map("{plan}\n{each("", "wall 5 -10 5 0 12")}", "y/x,0,10\n1,58.00,70.00\n")
 }
+
+test "a door opens both copies of a slanted wall that has four decimals" with scenarios {
+  plan = """
+    grid 3.5 8 9.5 8 1
+    transmitter 6.5 0 20 1
+    wall 0 1.9262 12 4.1383 12
+    wall 4 2.6635 9 3.5852 12
+    opening 6 3.0323 7 3.2166 2
+    """
+  expect_map(plan, "y/x,3.5,4.5,5.5,6.5,7.5,8.5,9.5\n8,58.00,58.00,68.00,68.00,68.00,58.00,58.00\n")
+}
+
+test "a door opens a wall that's 0.15 mm from it, but not one that's a millimeter" with scenarios {
+  plan = """
+    grid 10 -4 10 4 4
+    transmitter 0 0 20 1
+    wall 5 -5 5 5 12
+    wall 5.0001 -5 5.0001 5 10
+    wall 5.001 -5 5.001 5 9
+    opening 4.99995 -1 4.99995 1 2
+    """
+  expect_map(plan, "y/x,10\n4,49.00\n0,59.00\n-4,49.00\n")
+}
