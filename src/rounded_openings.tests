@@ -171,3 +171,39 @@ test "an opening that's beside its wall counts as one cut by hand exactly on it"
     expect loss_along(ray, opened) == loss_along(ray, by_hand)
   }
 }
+
+// A row whose steps are a decimeter or so, in any direction.
+fn random_row(edit rng: random.Rng) -> Row {
+  step = Point { x: rng.between(-100_000, 100_000), y: rng.between(50_000, 100_000) }
+  Row { start: origin, step: if rng.chance(0.5) { step } else { Point { x: step.y, y: step.x } } }
+}
+
+// Each coordinate is as far out as it may be, or else somewhere in between.
+fn misplaced(edit rng: random.Rng, point: Point, most: Int) -> Point {
+  if rng.chance(0.5) { return nudged(edit rng, point, most) }
+  Point { x: point.x + [-most, most][rng.below(2)], y: point.y + [-most, most][rng.below(2)] }
+}
+
+// It goes through the point, squarely across the row.
+fn Row.ray_through(self, point: Point) -> Segment {
+  across = Row { start: point, step: Point { x: -@step.y, y: @step.x } }
+  Segment { from: across.at(-9), to: across.at(9) }
+}
+
+test "a ray through an opening pays for no wall that's within 0.2 mm of it" (seed: u64) {
+  var rng = random.new(seed)
+  row = random_row(edit rng)
+  var walls: List<Wall> = [wall_between(row.at(0), row.at(30), 12)]
+  for _ in 0..4 {
+    start = rng.below(30)
+    ends = [start, rng.between(start + 1, 30)].map(steps => misplaced(edit rng, row.at(steps), 100))
+    walls.push(wall_between(ends[0], ends[1], rng.below(20)))
+  }
+
+  ends = [10, 20].map(steps => misplaced(edit rng, row.at(steps), 100))
+  door = wall_between(ends[0], ends[1], rng.below(20))
+  opened = Sketch { walls, openings: [door] }.read()
+  for steps in 11..20 {
+    expect loss_along(row.ray_through(nudged(edit rng, row.at(steps), 30_000)), opened) == door.loss
+  }
+}
