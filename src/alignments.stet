@@ -5,8 +5,9 @@
 import ./geometry { Offset, Segment }
 import ./stretches { Stretch }
 
-// How far an opening may be from a wall that it opens, on each axis.
-const reach = geometry.tolerance
+// How far an opening may be from a wall that it opens, on each axis. It may be the tolerance from
+// one copy of the wall, which is as far from another.
+const reach = 2 * geometry.tolerance
 
 // An opening is parallel to a wall if it strays by one part in this many at most, besides rounding.
 const parallel_ratio = 100
