@@ -427,3 +427,16 @@ test "a door opens a wall that's 0.15 mm from it, but not one that's a millimete
     """
   expect_map(plan, "y/x,10\n4,49.00\n0,59.00\n-4,49.00\n")
 }
+
+const jointed_wall = "wall 0 0 4 1.714286 12\nwall 4 1.714286 7 3 12"
+
+test "a six-decimal joint doesn't take a transmitter off its wall" with scenarios {
+  plan = "grid 2 -2 2 4 6\ntransmitter 2 0.857 20 1\n{each("wall 0 0 7 3 12", jointed_wall)}"
+  expect_map(plan, "y/x,2\n4,70.00\n-2,70.00\n")
+}
+
+test "a six-decimal joint doesn't take an opening off its wall" with scenarios {
+  plan = "grid 0 4 5 4 1\ntransmitter 2.4 -2 20 1\nopening 2 0.857 2.8 1.2 2"
+  map = "y/x,0,1,2,3,4,5\n4,58.00,58.00,68.00,68.00,58.00,58.00\n"
+  expect_map("{plan}\n{each("wall 0 0 7 3 12", jointed_wall)}", map)
+}
