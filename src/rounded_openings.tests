@@ -207,3 +207,38 @@ test "a ray through an opening pays for no wall that's within 0.2 mm of it" (see
     expect loss_along(row.ray_through(nudged(edit rng, row.at(steps), 30_000)), opened) == door.loss
   }
 }
+
+// Each joint is somewhere between two of the row's points, and is rounded to a micrometer.
+fn Row.redrawn(self, edit rng: random.Rng, steps: Int) -> List<Wall> {
+  sevenths = List.filled_by(rng.between(1, 4), _ => rng.between(1, 7 * steps - 1)).sorted()
+  ends = ([0] + sevenths + [7 * steps]).map(at => Point {
+    x: @start.x + (2 * at * @step.x + 7).floor_div(14),
+    y: @start.y + (2 * at * @step.y + 7).floor_div(14),
+  })
+
+  List.filled_by(ends.size - 1, at => wall_between(ends[at], ends[at + 1], 12))
+}
+
+test "what's within 0.1 mm of a wall stays on it, with six-decimal joints" (seed: u64) {
+  var rng = random.new(seed)
+  row = random_row(edit rng)
+  pieces = row.redrawn(edit rng, 30)
+  for steps in 0..=30 {
+    from = misplaced(edit rng, row.at(steps), 100)
+    across = row.ray_through(nudged(edit rng, row.at(rng.below(30)), 100_000))
+    for to in [across.from, across.to] {
+      expect loss_along(Segment { from, to }, pieces) == 0
+      expect loss_along(Segment { from: to, to: from }, pieces) == 0
+    }
+  }
+
+  first = rng.below(29)
+  last = rng.between(first + 2, 30)
+  ends = [first, last].map(steps => misplaced(edit rng, row.at(steps), 100))
+  opened = Sketch { walls: pieces, openings: [wall_between(ends[0], ends[1], 2)] }.read()
+  for steps in 0..=30 {
+    if steps == first or steps == last { continue }
+    expected = if first < steps < last { 2 } else { 12 }
+    expect loss_along(row.ray_through(row.at(steps)), opened) == expected
+  }
+}

@@ -87,6 +87,31 @@ pub proof fn rounding_is_forgiven(
   close_is_not_to_one_side(line, ray, at)
 }
 
+// The point is within 0.1 mm, on each axis, of this point between the segment's ends.
+pub spec fn is_beside(point: Point, meant: Meant, scale: Int, at: Fraction) -> Bool {
+  gap_x = point.x * at.whole * scale - blend(meant.from_x, meant.to_x, at.share, at.whole)
+  gap_y = point.y * at.whole * scale - blend(meant.from_y, meant.to_y, at.share, at.whole)
+  at.whole > 0
+    and 0 <= at.share <= at.whole
+    and max(gap_x.abs(), gap_y.abs()) <= 100 * scale * at.whole
+}
+
+// A transmitter, a spot or an opening's end that's within 0.1 mm of a piece of a wall is still on
+// that piece once its joints are rounded to six decimals, whether up or down.
+pub proof fn a_rounded_joint_leaves_a_point_on_its_wall(
+  piece: Segment,
+  meant: Meant,
+  scale: Int,
+  point: Point,
+  at: Fraction,
+) {
+  require scale > 0, is_beside(point, meant, scale, at), is_rounded(piece, meant, scale, 1)
+  claim piece.holds(point)
+  claim every ray: Segment {
+    if ray.from == point or ray.to == point { not is_in_the_way(piece, ray) }
+  }
+}
+
 proof fn blend_keeps_error(
   from: Int,
   to: Int,
