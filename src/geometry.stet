@@ -5,9 +5,10 @@ const micrometers_per_meter = 1_000_000
 // 1,000 km. A product of three lengths has to fit in an i128.
 pub const max_coordinate = 1_000_000_000_000
 
-// How far a point may be from a line that it was meant to be on, on each axis. This is 0.1 mm, and
-// has to cover the rounding of both.
-pub const tolerance = 100
+// How far a point may be from a line that it was meant to be on, on each axis. 0.1 mm covers the
+// rounding of both. The rest is for a six-decimal joint, which moves the line by up to a
+// micrometer, and by more past the ends of a piece.
+pub const tolerance = 103
 
 pub type Coordinate = Int where -max_coordinate <= it <= max_coordinate
 pub data Point { x: Coordinate, y: Coordinate }

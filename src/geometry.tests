@@ -2,28 +2,28 @@ fn segment(x1: Coordinate, y1: Coordinate, x2: Coordinate, y2: Coordinate) -> Se
   Segment { from: Point { x: x1, y: y1 }, to: Point { x: x2, y: y2 } }
 }
 
-test "a point is on a line up to 0.1 mm away, and no further" {
+test "a point is on a line up to 0.103 mm away, and no further" {
   east = segment(0, 0, 1_000_000, 0)
-  expect east.side(Point { x: 5_000_000, y: 101 }) == :left
-  expect east.side(Point { x: 5_000_000, y: 100 }) == :on
-  expect east.side(Point { x: 5_000_000, y: -100 }) == :on
-  expect east.side(Point { x: 5_000_000, y: -101 }) == :right
+  expect east.side(Point { x: 5_000_000, y: 104 }) == :left
+  expect east.side(Point { x: 5_000_000, y: 103 }) == :on
+  expect east.side(Point { x: 5_000_000, y: -103 }) == :on
+  expect east.side(Point { x: 5_000_000, y: -104 }) == :right
 }
 
-type Nudge = Int where -100 <= it <= 100
+type Nudge = Int where -103 <= it <= 103
 
 test "a point on any line stays on it when it's nudged" (x: i16, y: i16, dx: Nudge, dy: Nudge) {
   expect segment(0, 0, x, y).side(Point { x: Int(x) * 7 + dx, y: Int(y) * 7 + dy }) == :on
 }
 
-test "a segment holds a point up to 0.1 mm past its ends, and no further" {
+test "a segment holds a point up to 0.103 mm past its ends, and no further" {
   (x, y) = each((1, 0), (0, -1), (-1, 1))
   line = segment(0, 0, 5000 * x, 5000 * y)
-  for along in [-101, -100, 2500, 5100, 5101] {
-    expect line.holds(Point { x: along * x, y: along * y }) == (-100 <= along <= 5100)
+  for along in [-104, -103, 2500, 5103, 5104] {
+    expect line.holds(Point { x: along * x, y: along * y }) == (-103 <= along <= 5103)
   }
 
-  expect not segment(0, 0, 5000, 5000).holds(Point { x: 2000, y: 2201 })
+  expect not segment(0, 0, 5000, 5000).holds(Point { x: 2000, y: 2207 })
 }
 
 test "a line separates only points that are clear of it on both sides" {

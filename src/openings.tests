@@ -18,7 +18,7 @@ fn loss_at(micrometers: Int, lines: [Text]) -> Int {
 
 test "a ray at an opening's end pays the greater loss, but only if the wall goes on" {
   lines: List<Text> = ["wall 0 0 9 0 12", "opening {each("0", "0.0001", "-0.0001")} 0 2 0 3"]
-  expect [0, 1_999_899, 1_999_900, 2_000_100].map(x => loss_at(x, lines)) == [3, 3, 12, 12]
+  expect [0, 1_999_896, 1_999_897, 2_000_103].map(x => loss_at(x, lines)) == [3, 3, 12, 12]
   expect loss_at(2_000_000, lines + ["opening 2 0 4 0 5"]) == 5
 }
 

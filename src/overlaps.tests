@@ -21,8 +21,8 @@ test "segments that only meet, cross or pass don't overlap" {
     east(8900, 12_000),
     segment(100, -100, 100, 5000),
     segment(4000, -5000, 4000, 5000),
-    segment(1000, 0, 2000, 101),
-    segment(1000, 101, 2000, 101),
+    segment(1000, 0, 2000, 104),
+    segment(1000, 104, 2000, 104),
   )
   expect overlap(whole, other) is none and overlap(other, whole) is none
 }
@@ -33,10 +33,10 @@ test "what's uncovered is between the covers, which may be nested and in any ord
   expect uncovered(whole, [east(-1000, 4000), east(4000, 9000)]).is_empty()
 }
 
-test "a stub of 0.1 mm isn't left beside a cover, but a longer one is" {
-  expect uncovered(whole, [east(100, 4000), east(4100, 8900)]).is_empty()
-  expect uncovered(whole, [east(101, 4000), east(4101, 8899)])
-    == [east(0, 101), east(4000, 4101), east(8899, 9000)]
+test "a stub of 0.103 mm isn't left beside a cover, but a longer one is" {
+  expect uncovered(whole, [east(103, 4000), east(4103, 8897)]).is_empty()
+  expect uncovered(whole, [east(104, 4000), east(4104, 8896)])
+    == [east(0, 104), east(4000, 4104), east(8896, 9000)]
 }
 
 test "a segment that nothing covers is left whole, however short it is" {

@@ -145,10 +145,10 @@ test "an opening is cut out of its wall as it's read, and drawn in the gap" {
   expect plan == Plan { ..whole, walls: pieces }
 }
 
-test "an opening's ends may be 0.1 mm off its wall, and no further" {
+test "an opening's ends may be 0.103 mm off its wall, and no further" {
   start = "{smallest}\nwall 5 0 5 6 12\nopening"
-  expect mistake_in("{start} 5.0001 -0.0001 4.9999 6.0001 2") == "no mistake"
-  ends = each("5.000101 1 5 2", "5 1 4.999899 2", "5 -0.000101 5 1", "5 5 5 6.000101", "5 7 5 8")
+  expect mistake_in("{start} 5.000103 -0.000103 4.999897 6.000103 2") == "no mistake"
+  ends = each("5.000104 1 5 2", "5 1 4.999896 2", "5 -0.000104 5 1", "5 5 5 6.000104", "5 7 5 8")
   expect mistake_in("{start} {ends} 2") == "line 7: the opening doesn't lie along a wall"
 }
 
