@@ -440,3 +440,22 @@ test "a six-decimal joint doesn't take an opening off its wall" with scenarios {
   map = "y/x,0,1,2,3,4,5\n4,58.00,58.00,68.00,68.00,58.00,58.00\n"
   expect_map("{plan}\n{each("wall 0 0 7 3 12", jointed_wall)}", map)
 }
+
+test "giving --channels twice is a wrong command line" with scenarios {
+  plan = "grid 0 0 10 0 5\n{no_fading}\ntransmitter 0 0 20 1\ntransmitter 10 0 20 1\n"
+  options = each(
+    "--channels 1 --channels 6",
+    "--channels=1,6 --report --channels=1,6",
+    "--channels 1 - --channels 6 --channels 11",
+  )
+  with_tool(() => {
+    outcome = run_command(options, input: plan)
+    expect outcome.exit_code == 2 and outcome.stdout == "" and outcome.stderr.contains("--channels")
+  })
+}
+
+test "giving --report twice is the same as once" with scenarios {
+  with_tool(() => {
+    expect run_command("--report --report floor") == run_command("--report floor")
+  })
+}
