@@ -54,7 +54,7 @@ fn main() -> u8 {
   claim plan_file.parse never failed or (result == 1 and report_error called)
   claim choosing.choose never failed or (result == 1 and report_error called)
 
-  options = cli.read<Options>("signal-map") catch e { return cli.report(e) }
+  options = cli.read<Options>("signal-map", reject_repeats: true) catch e { return cli.report(e) }
   input = read_input(options.plan) catch e { return report_error(2, "{e}") }
   plan = plan_file.parse(input) catch mistake { return report_error(1, mistake.message) }
   list = options.channels else {
