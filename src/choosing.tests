@@ -100,3 +100,14 @@ test "a plan comes back better or as it was, and choosing again changes nothing"
   expect chosen == plan.channels() or usable_on(plan, chosen) > usable_on(plan, plan.channels())
   expect choose(plan.with_channels(chosen), list, choice_limit) == chosen
 }
+
+// Counting each choice by itself would take minutes.
+test "a long list takes little time, since spare channels are all alike" {
+  set_time_limit(30s)
+  (count, channels) = each((1, 100_000), (2, 316), (3, 46), (4, 17), (5, 10), (5, 20_000))
+  var text = "grid 0 0 399 399 1\nnoise -150\nloss-at-1m 40\nloss-per-decade 30\n"
+  text.add("transmitter 200 200 20 2 fixed\n")
+  for at in 0..count { text.add("transmitter {90 * at} {at % 2 * 399} 20 2\n") }
+  list = list_of(List.filled_by(channels, at => "{at + 1}").join(","))
+  expect choose(plan_file.parse(text), list).sorted() == List.filled_by(count + 1, at => at + 1)
+}
