@@ -12,8 +12,13 @@ part proofs/choosing
 // With more possible choices than this, they aren't all tried.
 const max_choices = 100_000
 
-// `free` has the transmitters that aren't fixed, in the plan's order.
-data Search { survey: Survey, floor: List<Zone>, free: List<Size>, listed: List<Channel> }
+data Search {
+  survey: Survey,
+  floor: List<Zone>,
+  free: List<Size>,     // the transmitters that aren't fixed, in the plan's order
+  taken: Set<Channel>,  // the channels of those that are
+  listed: List<Channel>,
+}
 
 // The choices are numbered so that a lower channel for an earlier transmitter comes first.
 fn Search.choice(self, number: Int) -> Trial {
@@ -28,11 +33,35 @@ fn Search.choice(self, number: Int) -> Trial {
   moves
 }
 
+// Puts the lowest spare channels in place of those that the choice has, in the plan's order. The
+// same transmitters then share a channel, so the same spots are usable.
+fn renumbered(take choice: Trial, spare: [Channel], taken: Set<Channel>) -> Trial {
+  var renamed = Map<Channel, Channel>()
+  for edit move in reverse choice {
+    if taken.has(move.channel) { continue }
+    if not renamed.has(move.channel) { renamed[move.channel] = spare[renamed.size] }
+    move.channel = renamed.get(move.channel) else panic("it has been renamed")
+  }
+
+  choice
+}
+
+// A channel is spare if no fixed transmitter is on it. Choices that differ only in which of those
+// they use are counted just once.
+fn Search.count_usable(self, channels: [Channel], choices: [Trial]) -> List<Int> {
+  spare = @listed.filter(channel => not @taken.has(channel))
+  plain = choices.map(choice => renumbered(choice, spare, @taken))
+  distinct = Set.of(plain).keys()
+  counts = trials.count_usable(@survey, @floor, channels, distinct)
+  usable = Map.of_pairs(List.filled_by(distinct.size, at => (distinct[at], counts[at])))
+  plain.map(choice => usable.get(choice) else panic("each has been counted"))
+}
+
 fn Search.try_all(self, edit channels: [Channel], original: [Channel], choices: Int) {
   claim @may_change(old channels, channels)
 
   all = List.filled_by(choices, number => @choice(number))
-  usable = trials.count_usable(@survey, @floor, channels, all)
+  usable = @count_usable(channels, all)
   ranks = List.filled_by(choices, number => {
     changes = all[number].count(move => move.channel != original[move.transmitter])
     (-usable[number], changes, number)
@@ -49,8 +78,14 @@ fn Search.neighbors(self, channels: [Channel], transmitter: Size) -> List<Trial>
 
   own = channels[transmitter]
   var found: List<Trial> = [[]]
+
+  // Empty channels are all alike, so only the lowest is tried.
+  in_use = Set.of(channels)
+  empty = @listed.first_where(channel => not in_use.has(channel))
   for channel in @listed {
-    if channel != own { found.push([Move { transmitter, channel }]) }
+    if channel != own and (in_use.has(channel) or channel == empty) {
+      found.push([Move { transmitter, channel }])
+    }
   }
 
   for other in @free {
@@ -103,7 +138,8 @@ fn find_channels(
     if not list.ascending.has(transmitter.channel) { channels[at] = list.ascending[0] }
   }
 
-  search = Search { floor: zones.divide(survey), survey, free, listed: list.ascending }
+  taken = Set.of(transmitters.filter(each => each.is_fixed).map(each => each.channel))
+  search = Search { floor: zones.divide(survey), survey, free, taken, listed: list.ascending }
   if search.listed.size.checked_pow(search.free.size) is some(choices) and choices <= choice_limit {
     search.try_all(edit channels, original, choices)
   } else {
