@@ -70,6 +70,8 @@ pub fn Segment.position(self, point: Point) -> Int {
 // The position of the line's nearest point, rounded. It may be past either end.
 pub fn Segment.foot(self, point: Point) -> Int {
   require @extent() > 0
+  claim never panics
+  claim result.abs() <= 4 * max_coordinate
 
   @advance(point.x - @from.x, point.y - @from.y)
 }
@@ -77,6 +79,8 @@ pub fn Segment.foot(self, point: Point) -> Int {
 // The furthest that a point's foot can go along the line, if the point is moved by the tolerance.
 pub fn Segment.slack(self) -> Position {
   require @extent() > 0
+  claim never panics
+  claim result <= 206
 
   @advance(tolerance * (@to.x - @from.x).sign(), tolerance * (@to.y - @from.y).sign())
 }
@@ -86,10 +90,34 @@ type Shift = Int where -2 * max_coordinate <= it <= 2 * max_coordinate
 // How many positions a point's foot gains when the point is moved, rounded.
 fn Segment.advance(self, x: Shift, y: Shift) -> Int {
   require @extent() > 0
+  claim never panics
+  claim result.abs() <= 2 * max(x.abs(), y.abs())
+  claim if (@to.x - @from.x) * x >= 0 and (@to.y - @from.y) * y >= 0 { result >= 0 }
 
   (width, height) = (i128(@to.x - @from.x), i128(@to.y - @from.y))
   square = width * width + height * height
-  Int(((width * x + height * y) * @extent() + square / 2).floor_div(square))
+  proof advance_is_short(width, height, x, y, max(x.abs(), y.abs()))
+  scaled = (width * x + height * y) * @extent()
+  proof rounding_keeps_limit(scaled, square, 2 * max(x.abs(), y.abs()))
+  Int((scaled + square / 2).floor_div(square))
+}
+
+proof fn rounding_keeps_limit(scaled: Int, square: Int, limit: Int) {
+  require square > 0, scaled.abs() <= limit * square
+  claim -limit <= (scaled + square / 2).floor_div(square) <= limit
+}
+
+proof fn advance_is_short(width: Int, height: Int, x: Int, y: Int, most: Int) {
+  require width != 0 or height != 0, x.abs() <= most, y.abs() <= most
+
+  spec extent = width.abs() + height.abs()
+  spec square = width * width + height * height
+  claim square > 0 and ((width * x + height * y) * extent).abs() <= 2 * most * square
+
+  prove (width * x + height * y).abs() <= most * extent
+  prove extent * extent <= 2 * square
+  mul_monotonic((width * x + height * y).abs(), most * extent, extent)
+  mul_monotonic(extent * extent, 2 * square, most)
 }
 
 // Whether the points are on opposite sides of the line, with neither of them on it.

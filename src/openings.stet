@@ -41,8 +41,24 @@ fn is_covered(line: Segment, walls: [Wall]) -> Bool {
 // What's left of the wall, and its openings. Openings that overlap are all drawn, and a ray pays
 // once for them, as for a wall that's drawn twice.
 fn pieces_of(wall: Wall, openings: [Wall]) -> List<Wall> {
+  claim never panics
+  claim terminates
+  claim every piece in result { is_piece_of(piece, wall, openings) }
+  claim is_cut(wall, result, openings)
+
   var drawn = List<Wall>(), gaps = List<Stretch>(), loss = wall.loss
-  for opening in openings {
+  for index, opening in openings {
+    invariant may_have_loss(wall, loss, openings)
+    invariant if is_unopened(wall, openings) {
+      loss == wall.loss and gaps.is_empty() and drawn.is_empty()
+    }
+
+    invariant every gap in gaps { is_opened(gap, wall.line, openings) }
+    invariant every piece in drawn { is_drawn(piece, wall.line, openings) }
+    invariant every done in openings[..index] {
+      is_drawn_in(done, wall.line, drawn) and is_among(done, wall.line, gaps)
+    }
+
     // Rounded joints can turn a very short wall so far that it isn't parallel to its opening.
     if alignments.surrounds(opening.line, wall.line) { loss = min(loss, opening.loss) }
 
@@ -57,11 +73,34 @@ fn pieces_of(wall: Wall, openings: [Wall]) -> List<Wall> {
 }
 
 fn what_is_left(wall: Wall, gaps: [Stretch]) -> List<Wall> {
+  proved require every gap in gaps { wall.line.extent() > 0 and gap.end <= wall.line.extent() }
+  claim never panics
+  claim terminates
+  claim if gaps.is_empty() { result == [wall] }
+  claim every piece in result {
+    piece.line == wall.line and piece.loss == wall.loss and every gap in gaps { avoids(piece, gap) }
+  }
+
+  claim every at in 0..=wall.line.extent() {
+    if stands_at(wall, at) {
+      (any piece in result { stands_at(piece, at) }) or any gap in gaps { gap.has(at, 206) }
+    }
+  }
+
   if gaps.is_empty() { return [wall] }
   left = stretches.between(gaps, wall.line.extent(), wall.line.slack())
   left.map(stretch => Wall { ..wall, stretch })
 }
 
 pub fn cut_into(walls: [Wall], openings: [Wall]) -> List<Wall> {
+  // All that's drawn is exactly on some wall, and is either an opening or a part that none
+  // replaces.
+  claim every piece in result {
+    any wall in walls { is_piece_of(piece, wall, openings) }
+  }
+
+  // Other walls are left alone, no wall loses more than its openings, and those are all drawn.
+  claim every wall in walls { is_cut(wall, result, openings) }
+
   walls.flat_map(wall => pieces_of(wall, openings))
 }

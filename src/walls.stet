@@ -8,7 +8,12 @@ import ./decibels { Loss }
 import ./geometry { Point, Segment }
 import ./stretches { Stretch }
 
-part proofs/charges, proofs/nearness, proofs/places, proofs/redrawing, proofs/rounding
+part proofs/charges
+part proofs/nearness
+part proofs/pieces
+part proofs/places
+part proofs/redrawing
+part proofs/rounding
 
 // Each piece of a wall that has openings keeps the whole line, and stands on just a stretch of it.
 pub data Wall { line: Segment, loss: Loss, stretch: Stretch? = none }
@@ -44,5 +49,16 @@ pub fn loss_along(ray: Segment, walls: [Wall]) -> Int {
   claim terminates
   claim 0 <= result <= max_walls * decibels.max_level
 
-  crossings.total_loss(walls.filter_map(wall => wall.touch(ray)))
+  // What's known of the total of the walls' touches.
+  spec touches = walls.filter_map(wall => wall.touch(ray))
+  claim result == crossings.paid_by(touches, Int.max_value())
+  claim every touch in touches { touch.loss <= result }
+  claim result <= touches.sum(touch => touch.loss)
+  claim if crossings.all_meet(touches) {
+    result == 0 or any touch in touches { touch.loss == result }
+  }
+
+  found = walls.filter_map(wall => wall.touch(ray))
+  prove found == touches
+  crossings.total_loss(found)
 }

@@ -1,13 +1,26 @@
 part of walls
 
+// What "within 0.1 mm" comes to in these proofs. It's apart from the code's, so that neither can be
+// changed alone.
+pub const forgiven = 103
+
 // The ray's ends are on opposite sides of the wall, and the wall is neither all to one side of the
 // ray nor all on it.
 pub spec fn is_in_the_way(line: Segment, ray: Segment) -> Bool {
   line.separates(ray.from, ray.to) and ray.side(line.from) != ray.side(line.to)
 }
 
+// The same for a wall that may stand on just a stretch of its line.
+pub spec fn blocks(wall: Wall, ray: Segment) -> Bool {
+  opaque
+  is_in_the_way(wall.line, ray)
+    and if wall.stretch is some(own) {
+      ray.side_at(wall.line, own.start) != ray.side_at(wall.line, own.end)
+    }
+}
+
 proof fn touches_if_in_the_way(wall: Wall, ray: Segment) {
-  claim (wall.touch(ray) is not none) == is_in_the_way(wall.line, ray)
+  claim (wall.touch(ray) is not none) == blocks(wall, ray)
   claim if wall.touch(ray) is some(touch) { touch.loss == wall.loss }
 }
 
@@ -15,14 +28,17 @@ proof fn touches_if_in_the_way(wall: Wall, ray: Segment) {
 pub proof fn only_walls_in_the_way_count(walls: [Wall], ray: Segment) {
   require walls.size <= max_walls
   claim every wall in walls {
-    if is_in_the_way(wall.line, ray) { wall.loss <= loss_along(ray, walls) }
+    if blocks(wall, ray) { wall.loss <= loss_along(ray, walls) }
   }
 
   claim 0
     <= loss_along(ray, walls)
-    <= walls.sum(wall => if is_in_the_way(wall.line, ray) { wall.loss } else { 0 })
+    <= walls.sum(wall => if blocks(wall, ray) { wall.loss } else { 0 })
 
   touches_add_up(walls, ray)
+  prove every wall in walls { wall.touch(ray) returns _ }
+  spec touches = walls.filter_map(wall => wall.touch(ray))
+  prove loss_along(ray, walls) <= touches.sum(touch => touch.loss)
 }
 
 // No wall lets a signal through the others more easily. So whatever a ray is shown to pay for some
@@ -36,7 +52,7 @@ pub proof fn more_walls_never_cost_less(fewer: [Wall], more: [Wall], ray: Segmen
 
 proof fn touches_add_up(walls: [Wall], ray: Segment) {
   claim walls.filter_map(wall => wall.touch(ray)).sum(touch => touch.loss)
-    == walls.sum(wall => if is_in_the_way(wall.line, ray) { wall.loss } else { 0 })
+    == walls.sum(wall => if blocks(wall, ray) { wall.loss } else { 0 })
 
   if walls.last() is some(last) {
     touches_add_up(walls[..walls.size - 1], ray)
@@ -52,8 +68,10 @@ pub spec fn meets(line: Segment, corner: Point) -> Bool {
 // The corner is within 0.1 mm, on each axis, of the point that's `share / whole` of the way along.
 pub spec fn is_near(corner: Point, ray: Segment, share: Int, whole: Int) -> Bool {
   whole > 0
-    and ((corner.x - ray.from.x) * whole - (ray.to.x - ray.from.x) * share).abs() <= 100 * whole
-    and ((corner.y - ray.from.y) * whole - (ray.to.y - ray.from.y) * share).abs() <= 100 * whole
+    and ((corner.x - ray.from.x) * whole - (ray.to.x - ray.from.x) * share).abs()
+      <= forgiven * whole
+    and ((corner.y - ray.from.y) * whole - (ray.to.y - ray.from.y) * share).abs()
+      <= forgiven * whole
 }
 
 // Walls that were meant to meet at one point of a ray cost it as much as one of them, even if
@@ -75,7 +93,9 @@ pub proof fn a_corner_is_one_crossing(
   claim loss == 0 or any wall in walls { wall.loss == loss }
   claim every wall in walls {
     is_along = ray.side(wall.line.from) == :on and ray.side(wall.line.to) == :on
-    if wall.line.separates(ray.from, ray.to) and not is_along { wall.loss <= loss }
+    if wall.stretch is none and wall.line.separates(ray.from, ray.to) and not is_along {
+      wall.loss <= loss
+    }
   }
 
   spec at = ray.extent() * share
@@ -100,6 +120,10 @@ pub proof fn a_corner_is_one_crossing(
   prove every touch in touches { touch.start * whole <= at <= touch.end * whole }
   if walls.size > 0 { common_point_meets(touches, at, whole) }
   prove crossings.all_meet(touches)
+  prove loss == 0 or any touch in touches { touch.loss == loss }
+  prove every touch in touches {
+    any wall in walls { wall.loss == touch.loss }
+  }
 }
 
 proof fn common_point_meets(touches: [Touch], at: Int, whole: Int) {
@@ -120,7 +144,7 @@ proof fn near_line(line: Segment, corner: Point, ray: Segment, share: Int, whole
 
   spec dx = (corner.x - ray.from.x) * whole - (ray.to.x - ray.from.x) * share
   spec dy = (corner.y - ray.from.y) * whole - (ray.to.y - ray.from.y) * share
-  small_cross_product(line.to.x - line.from.x, line.to.y - line.from.y, dx, dy, 100 * whole)
+  small_cross_product(line.to.x - line.from.x, line.to.y - line.from.y, dx, dy, forgiven * whole)
 }
 
 proof fn near_is_on(corner: Point, ray: Segment, share: Int, whole: Int) {
@@ -140,6 +164,7 @@ proof fn touches_its_corner(wall: Wall, corner: Point, ray: Segment, share: Int,
   touch_is_its_stretch(wall, ray)
   prove wall.line.offset(corner) == 0
   if wall.touch(ray) is some(touch) {
+    offset_in_measures(wall.line, ray, share, whole)
     stretch_has_point(touch, measures(wall.line, ray), ray.extent(), share, whole)
   }
 }

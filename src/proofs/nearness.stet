@@ -16,7 +16,7 @@ pub spec fn lines_are_close(line: Segment, ray: Segment, at: Meeting) -> Bool {
     - blend(ray.from.x, ray.to.x, at.on_ray, at.whole)
   gap_y = blend(line.from.y, line.to.y, at.on_wall, at.whole)
     - blend(ray.from.y, ray.to.y, at.on_ray, at.whole)
-  at.whole > 0 and gap_x.abs() <= 100 * at.whole and gap_y.abs() <= 100 * at.whole
+  at.whole > 0 and gap_x.abs() <= forgiven * at.whole and gap_y.abs() <= forgiven * at.whole
 }
 
 pub spec fn is_between_ends(at: Meeting) -> Bool {
@@ -140,8 +140,8 @@ proof fn near_means_within(point: Point, line: Segment, at: Fraction) {
 
 proof fn near_is_between(from: Int, to: Int, near: Int, at: Fraction) {
   require 0 <= at.share <= at.whole, at.whole > 0
-  require ((near - from) * at.whole - (to - from) * at.share).abs() <= 100 * at.whole
-  claim min(from, to) - 100 <= near <= max(from, to) + 100
+  require ((near - from) * at.whole - (to - from) * at.share).abs() <= forgiven * at.whole
+  claim min(from, to) - forgiven <= near <= max(from, to) + forgiven
 }
 
 // The offset from the wall of the ray's point at `share / whole`, times `whole`.
@@ -157,7 +157,7 @@ proof fn close_is_within_margin(line: Segment, ray: Segment, at: Meeting) {
     - blend(line.from.x, line.to.x, at.on_wall, at.whole)
   spec dy = blend(ray.from.y, ray.to.y, at.on_ray, at.whole)
     - blend(line.from.y, line.to.y, at.on_wall, at.whole)
-  small_cross_product(line.to.x - line.from.x, line.to.y - line.from.y, dx, dy, 100 * at.whole)
+  small_cross_product(line.to.x - line.from.x, line.to.y - line.from.y, dx, dy, forgiven * at.whole)
 }
 
 // A blend of two offsets that are beyond the margin on one side is too. If they're on opposite

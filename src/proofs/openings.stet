@@ -6,3 +6,91 @@ spec fn is_by_any(at: Int, line: Segment, others: [Wall]) -> Bool {
     overlap(line, other.line) is some(cover) and overlaps.almost_spans(cover, at, line)
   }
 }
+
+spec fn stands_at(piece: Wall, at: Int) -> Bool {
+  if piece.stretch is some(own) { own.has(at, 0) }
+}
+
+spec fn avoids(piece: Wall, gap: Stretch) -> Bool {
+  piece.stretch is some(own) and own.end <= piece.line.extent() and stretches.are_apart(own, gap)
+}
+
+spec fn is_opened(stretch: Stretch, line: Segment, openings: [Wall]) -> Bool {
+  line.extent() > 0 and stretch.end <= line.extent() and any opening in openings {
+    align(opening.line, line) is some(found) and found.runs_along and found.near == stretch
+  }
+}
+
+// The piece is an opening that's been moved onto the line.
+spec fn is_drawn(piece: Wall, line: Segment, openings: [Wall]) -> Bool {
+  piece.line == line and piece.stretch is some(own) and any opening in openings {
+    piece.loss == opening.loss and alignments.is_by(own, opening.line, line)
+  }
+}
+
+// If the opening is along the line, the pieces have the whole of it, with its own loss.
+spec fn is_drawn_in(opening: Wall, line: Segment, pieces: [Wall]) -> Bool {
+  if alignments.is_along(opening.line, line) {
+    any piece in pieces {
+      piece.line == line
+        and piece.loss == opening.loss
+        and piece.stretch is some(own)
+        and alignments.is_footprint(own, opening.line, line)
+    }
+  }
+}
+
+spec fn is_among(opening: Wall, line: Segment, gaps: [Stretch]) -> Bool {
+  if alignments.is_along(opening.line, line) {
+    any gap in gaps { alignments.is_footprint(gap, opening.line, line) }
+  }
+}
+
+// It's the wall's own loss, unless all of the wall is within 0.2 mm of an opening that has less.
+spec fn may_have_loss(wall: Wall, loss: Int, openings: [Wall]) -> Bool {
+  loss == wall.loss or any opening in openings {
+    loss == opening.loss < wall.loss
+      and opening.line.holds(wall.line.from, 206)
+      and opening.line.holds(wall.line.to, 206)
+  }
+}
+
+// The piece is a part of the wall that doesn't reach into any opening that's along it.
+spec fn is_left_of(piece: Wall, wall: Wall, openings: [Wall]) -> Bool {
+  piece.line == wall.line
+    and may_have_loss(wall, piece.loss, openings)
+    and every opening in openings {
+      if alignments.is_along(opening.line, wall.line) {
+        (a, b) = (wall.line.foot(opening.line.from), wall.line.foot(opening.line.to))
+        piece.stretch is some(own)
+          and (own.end <= max(min(a, b), 0) or min(max(a, b), wall.line.extent()) <= own.start)
+      }
+    }
+}
+
+spec fn is_piece_of(piece: Wall, wall: Wall, openings: [Wall]) -> Bool {
+  is_left_of(piece, wall, openings) or is_drawn(piece, wall.line, openings)
+}
+
+spec fn is_unopened(wall: Wall, openings: [Wall]) -> Bool {
+  every opening in openings {
+    align(opening.line, wall.line) is none and not alignments.surrounds(opening.line, wall.line)
+  }
+}
+
+// The position is in an opening, or within 0.2 mm of one.
+spec fn is_by_a_gap(at: Int, line: Segment, openings: [Wall]) -> Bool {
+  any opening in openings {
+    align(opening.line, line) is some(found) and found.runs_along and found.near.has(at, 206)
+  }
+}
+
+spec fn is_cut(wall: Wall, pieces: [Wall], openings: [Wall]) -> Bool {
+  (if is_unopened(wall, openings) { pieces.has(wall) })
+    and (every opening in openings { is_drawn_in(opening, wall.line, pieces) })
+    and every at in 0..=wall.line.extent() {
+      not stands_at(wall, at)
+        or is_by_a_gap(at, wall.line, openings)
+        or any piece in pieces { is_left_of(piece, wall, openings) and stands_at(piece, at) }
+    }
+}

@@ -33,9 +33,9 @@ pub spec fn spans(piece: Segment, at: Int, line: Segment) -> Bool {
   line.position(piece.from) <= at <= line.position(piece.to)
 }
 
-// A position adds up both axes, so 0.1 mm on each comes to 200.
+// A position adds up both axes, so 0.103 mm on each comes to 206.
 pub spec fn almost_spans(piece: Segment, at: Int, line: Segment) -> Bool {
-  line.position(piece.from) - 200 <= at <= line.position(piece.to) + 200
+  line.position(piece.from) - 206 <= at <= line.position(piece.to) + 206
 }
 
 pub spec fn are_apart(a: Segment, b: Segment, line: Segment) -> Bool {

@@ -95,7 +95,7 @@ pub spec fn is_crossed_within(line: Segment, ray: Segment, span: crossings.Span)
 }
 
 pub spec fn is_met_at(wall: Wall, ray: Segment, place: Place) -> Bool {
-  is_in_the_way(wall.line, ray)
+  blocks(wall, ray)
     and passes(wall.line, ray, place.share, place.whole)
     and is_crossed_within(wall.line, ray, place.span)
     and wall.loss <= place.span.loss
@@ -110,7 +110,7 @@ pub proof fn each_place_is_paid_once(walls: [Wall], ray: Segment, places: [Place
   }
 
   require every wall in walls {
-    if is_in_the_way(wall.line, ray) {
+    if blocks(wall, ray) {
       any place in places { is_met_at(wall, ray, place) }
     }
   }
@@ -144,13 +144,13 @@ pub proof fn an_example_has_places() {
   spec corner = Place {
     share: 300,
     whole: 1000,
-    span: crossings.Span { start: 2_995_100, end: 3_004_900, loss: 10 },
+    span: crossings.Span { start: 2_995_050, end: 3_004_950, loss: 10 },
   }
 
   spec alone = Place {
     share: 301,
     whole: 1000,
-    span: crossings.Span { start: 3_005_100, end: 3_014_900, loss: 4 },
+    span: crossings.Span { start: 3_005_050, end: 3_014_950, loss: 4 },
   }
 
   spec at_corner = Meeting { on_wall: 0, on_ray: 300, whole: 1000 }
@@ -205,7 +205,7 @@ proof fn stretch_is_inside(touch: Touch, line: Measures, extent: Int, span: cros
 
 proof fn touches_find_places(walls: [Wall], ray: Segment, places: [Place]) {
   require every wall in walls {
-    if is_in_the_way(wall.line, ray) {
+    if blocks(wall, ray) {
       any place in places { is_met_at(wall, ray, place) }
     }
   }
@@ -276,12 +276,12 @@ pub spec fn is_steep(line: Segment, ray: Segment) -> Bool {
   144 * (cross * cross) >= (wall_x * wall_x + wall_y * wall_y) * (ray_x * ray_x + ray_y * ray_y)
 }
 
-// The span goes on for 4,900 positions on each side of the point. A position is a micrometer or
+// The span goes on for 4,950 positions on each side of the point. A position is a micrometer or
 // less, so points that are a centimeter apart can have such spans with a gap between them.
 pub spec fn has_room(place: Place, extent: Int) -> Bool {
-  (place.span.start + 4900) * place.whole
+  (place.span.start + 4950) * place.whole
     <= extent * place.share
-    <= (place.span.end - 4900) * place.whole
+    <= (place.span.end - 4950) * place.whole
 }
 
 // So places that are a centimeter apart are separate, unless the ray meets a wall at under 5
@@ -301,7 +301,7 @@ proof fn steep_is_quickly_crossed(line: Segment, ray: Segment) {
   require line.separates(ray.from, ray.to), is_steep(line, ray)
 
   spec sizes = measures(line, ray)
-  claim sizes.margin * ray.extent() <= 2400 * (sizes.before + sizes.after)
+  claim sizes.margin * ray.extent() <= 24 * forgiven * (sizes.before + sizes.after)
 
   spec wall_x = line.to.x - line.from.x
   spec wall_y = line.to.y - line.from.y
@@ -332,7 +332,7 @@ proof fn smaller_square(a: Int, b: Int) {
 
 proof fn room_clears_margin(line: Measures, extent: Int, place: Place) {
   require extent >= 0, place.whole > 0, has_room(place, extent), line.before + line.after > 0
-  require line.margin * extent <= 2400 * (line.before + line.after)
+  require line.margin * extent <= 24 * forgiven * (line.before + line.after)
   require (line.before * (place.whole - place.share) - line.after * place.share).abs()
     <= line.margin * place.whole
 

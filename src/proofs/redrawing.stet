@@ -10,12 +10,9 @@ proof fn more_touches_no_less_loss(a: [Wall], b: [Wall], ray: Segment) {
   require a.size <= max_walls, b.size <= max_walls, touches_no_more(a, b, ray)
   claim loss_along(ray, a) <= loss_along(ray, b)
 
-  crossings.more_never_costs_less(
-    a.filter_map(wall => wall.touch(ray)),
-    Int.max_value(),
-    b.filter_map(wall => wall.touch(ray)),
-    Int.max_value(),
-  )
+  spec fewer = a.filter_map(wall => wall.touch(ray))
+  spec more = b.filter_map(wall => wall.touch(ray))
+  crossings.more_never_costs_less(fewer, Int.max_value(), more, Int.max_value())
 }
 
 proof fn same_touches_same_loss(a: [Wall], b: [Wall], ray: Segment) {
@@ -238,7 +235,7 @@ proof fn pieces_touch_as_the_whole(
   joint: Point,
   ray: Segment,
 ) {
-  require is_joint(wall.line, joint)
+  require wall.stretch is none, is_joint(wall.line, joint)
   require first == Wall { ..wall, line: Segment { from: wall.line.from, to: joint } }
   require second == Wall { ..wall, line: Segment { from: joint, to: wall.line.to } }
   claim are_shared(wall.touch(ray), first.touch(ray), second.touch(ray))
@@ -250,7 +247,7 @@ proof fn pieces_touch_as_the_whole(
 }
 
 proof fn direction_is_ignored(wall: Wall, other: Wall, ray: Segment) {
-  require is_drawn(wall, other.line.from, other.line.to, other.loss)
+  require other.stretch is none, is_drawn(wall, other.line.from, other.line.to, other.loss)
   claim wall.touch(ray) == other.touch(ray)
 
   if wall.line != other.line {
@@ -259,9 +256,10 @@ proof fn direction_is_ignored(wall: Wall, other: Wall, ray: Segment) {
   }
 }
 
-// The wall runs between these points, in either direction.
+// The wall is whole, and runs between these points, in either direction.
 pub spec fn is_drawn(wall: Wall, a: Point, b: Point, loss: Int) -> Bool {
   wall.loss == loss
+    and wall.stretch is none
     and (wall.line == Segment { from: a, to: b } or wall.line == Segment { from: b, to: a })
 }
 
@@ -270,7 +268,8 @@ pub data Cut { whole: Wall, joint: Point, first: Wall, second: Wall }
 
 // `after` has the cut's pieces in place of its whole, and the same other walls in any order.
 pub spec fn is_redrawn(before: [Wall], after: [Wall], cut: Cut) -> Bool {
-  is_joint(cut.whole.line, cut.joint)
+  cut.whole.stretch is none
+    and is_joint(cut.whole.line, cut.joint)
     and is_drawn(cut.first, cut.whole.line.from, cut.joint, cut.whole.loss)
     and is_drawn(cut.second, cut.joint, cut.whole.line.to, cut.whole.loss)
     and before.has(cut.whole)

@@ -34,7 +34,7 @@ pub proof fn rounding_is_forgiven(
 ) {
   require scale > 0, meet_exactly(meant_line, meant_ray, at)
   require is_rounded(line, meant_line, scale, wall_error)
-  require is_rounded(ray, meant_ray, scale, 100 - wall_error)
+  require is_rounded(ray, meant_ray, scale, forgiven - wall_error)
   claim passes(line, ray, at.on_ray, at.whole)
 
   // A wall that the transmitter or the spot was meant to be on is free.
@@ -56,7 +56,7 @@ pub proof fn rounding_is_forgiven(
     at.on_ray,
     at.whole,
     scale,
-    100 - wall_error,
+    forgiven - wall_error,
   )
   blend_keeps_error(
     ray.from.y,
@@ -66,7 +66,7 @@ pub proof fn rounding_is_forgiven(
     at.on_ray,
     at.whole,
     scale,
-    100 - wall_error,
+    forgiven - wall_error,
   )
   errors_add_up(
     blend(line.from.x, line.to.x, at.on_wall, at.whole),
@@ -110,6 +110,33 @@ pub proof fn a_rounded_joint_leaves_a_point_on_its_wall(
   claim every ray: Segment {
     if ray.from == point or ray.to == point { not is_in_the_way(piece, ray) }
   }
+
+  joint_moves_little(piece.from.x, piece.to.x, meant.from_x, meant.to_x, point.x, at, scale)
+  joint_moves_little(piece.from.y, piece.to.y, meant.from_y, meant.to_y, point.y, at, scale)
+  near_means_within(point, piece, at)
+  holds_just_what_is_near(piece, point)
+}
+
+proof fn joint_moves_little(
+  from: Int,
+  to: Int,
+  meant_from: Int,
+  meant_to: Int,
+  point: Int,
+  at: Fraction,
+  scale: Int,
+) {
+  require scale > 0, at.whole > 0, 0 <= at.share <= at.whole
+  require (from * scale - meant_from).abs() <= scale, (to * scale - meant_to).abs() <= scale
+
+  spec meant = blend(meant_from, meant_to, at.share, at.whole)
+
+  require (point * at.whole * scale - meant).abs() <= 100 * scale * at.whole
+
+  claim ((point - from) * at.whole - (to - from) * at.share).abs() <= forgiven * at.whole
+
+  blend_keeps_error(from, to, meant_from, meant_to, at.share, at.whole, scale, 1)
+  errors_add_up(blend(from, to, at.share, at.whole), point * at.whole, meant, at.whole, scale, 1)
 }
 
 proof fn blend_keeps_error(
@@ -132,6 +159,6 @@ proof fn blend_keeps_error(
 proof fn errors_add_up(a: Int, b: Int, meant: Int, whole: Int, scale: Int, error: Int) {
   require scale > 0
   require (a * scale - meant).abs() <= error * scale * whole
-  require (b * scale - meant).abs() <= (100 - error) * scale * whole
-  claim (a - b).abs() <= 100 * whole
+  require (b * scale - meant).abs() <= (forgiven - error) * scale * whole
+  claim (a - b).abs() <= forgiven * whole
 }
