@@ -94,3 +94,33 @@ spec fn is_cut(wall: Wall, pieces: [Wall], openings: [Wall]) -> Bool {
         or any piece in pieces { is_left_of(piece, wall, openings) and stands_at(piece, at) }
     }
 }
+
+// Each wall is cut by itself, so adding one takes nothing from the others, and no ray pays less.
+pub proof fn more_walls_never_open_more(
+  fewer: [Wall],
+  more: [Wall],
+  openings: [Wall],
+  ray: Segment,
+) {
+  require every wall in fewer { more.has(wall) }
+  claim if cut_into(fewer, openings) returns before and cut_into(more, openings) returns after {
+    if max(before.size, after.size) <= walls.max_walls {
+      walls.loss_along(ray, before) <= walls.loss_along(ray, after)
+    }
+  }
+
+  if cut_into(fewer, openings) returns before and cut_into(more, openings) returns after {
+    prove every piece in before { after.has(piece) }
+    if max(before.size, after.size) <= walls.max_walls {
+      walls.more_walls_never_cost_less(before, after, ray)
+    }
+  }
+}
+
+// A wall that the transmitter or the spot is on stays free, however its openings are rounded.
+pub proof fn openings_put_no_wall_in_the_way(whole: [Wall], openings: [Wall], ray: Segment) {
+  require every wall in whole { not walls.is_in_the_way(wall.line, ray) }
+  claim if cut_into(whole, openings) returns pieces {
+    every piece in pieces { not walls.blocks(piece, ray) }
+  }
+}
