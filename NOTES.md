@@ -1,16 +1,16 @@
 # Notes
 
 ## Open questions
-- May an opening span the joint of two walls that are in line but have different losses? The ticket
-  wants both ends on one wall, so that's a mistake for now, and the installer draws one on each.
-- Should an opening that's rounded off its wall be moved onto it? For now it's cut where it's
-  written, as by hand, which bends the wall by up to 0.1 mm. Making that wall longer changes the
-  bend. So a ray that ends within 0.2 mm of the wall, or passes that near the opening's end, may
-  pay less afterward, and rule 7 counts that as changing a wall and not as adding one.
+- May a ray that's almost along a wall still pay for it once the wall has six-decimal joints, though
+  its transmitter or spot is on the wall? A short piece's line strays by more than 3 micrometers
+  when it's followed for many times its length, so that piece alone can be in the ray's way, and by
+  rule 7 the other pieces can't undo that. For now rule 7 wins. It takes a transmitter or a spot
+  that's almost 0.1 mm off, and changed one spot in 3,000 maps that were made to find it.
 
 ## Rules that must always hold
 1. Redrawing a wall as two joined pieces never changes the map, the report or the channels chosen.
-   A joint that was rounded off the wall makes it another wall.
+   A joint that was rounded off the wall makes it another wall, but with six decimals a transmitter,
+   a spot or an opening that was within 0.1 mm of it stays on it.
 2. Reordering the walls never changes any of those.
 3. A ray through a corner that walls share pays for one crossing, despite rounding error.
 4. A signal never gets through a wall for free, and never pays for a wall that isn't in its way.
@@ -18,7 +18,7 @@
    those are added as linear powers, never as decibels.
 6. A plan with a mistake in it gets a message and no other output.
 7. Walls that a ray crosses at clearly separate places are each paid for, and adding a wall never
-   lowers a ray's loss.
+   lowers a ray's loss, with or without openings.
 8. Every plan that's accepted gets a finite ratio at every spot.
 9. Choosing channels never makes a plan worse. If each transmitter was already fixed or on a listed
    channel, the plan comes back either with more usable spots or exactly as it was.
@@ -26,10 +26,14 @@
     those on a listed channel.
 11. The report agrees with the map: every spot is counted once, and the usable ones are just those
     that the map shows at or above the threshold.
-12. A plan with openings gives the same answers as if each had been cut out of its wall by hand, and
-    drawn in the gap as a wall with its own loss. Rule 1 comes first: pieces that have one loss, and
-    that meet or overlap exactly in line, are cut as one wall, and an opening may span their joint.
-13. An opening that has no length, or that doesn't lie along a wall, is a mistake with a line number.
+12. A plan with openings gives the same answers as if each had been moved exactly onto its wall, cut
+    out by hand, and drawn in the gap as a wall with its own loss. It never moves the wall. Rule 1
+    comes first: pieces that have one loss, and that meet or overlap exactly in line, are cut as one
+    wall, and an opening may span their joint.
+13. An opening that has no length, or that doesn't lie along a wall within 0.1 mm, is a mistake with a
+    line number. So is one across walls of different losses.
+14. A ray that stays more than a millimeter from every opening pays just what it would with none.
+15. An opening opens every wall that it runs along within 0.2 mm.
 
 ## Other rules
 - If several transmitters tie for strongest, the spot shows the worst of their ratios.
@@ -39,7 +43,7 @@
 - So that the arithmetic is exact, a coordinate or a step is at most 1,000,000 m either way, and a
   power or a loss at most 10,000 dB. A loss can't be negative, and a step is at least a micrometer.
   So that their losses can be added up, a plan has at most 900 million walls, counted once its
-  openings are cut out and drawn as walls.
+  openings are cut out, and drawn on each wall that they open.
 - The grid includes its far edge only if a spot is rounded to it. Walls and transmitters may be
   outside it.
 - The grid's step is taken as written. With 0.3333 for a third, spots drift further out at each step.
@@ -52,8 +56,12 @@
   is only asked once every line has been read without a mistake.
 - For openings, two points within 0.1 mm on each axis are one place. An opening that short has no
   length, a stub of wall that short isn't left beside one, and a gap that short in its wall is a joint.
-- An opening opens every wall that it runs along for more than 0.1 mm, whatever that wall's loss,
-  even a copy that covers only part of it.
+- An opening runs along a wall if it's within 0.2 mm for as far as they're side by side, and is
+  parallel to 1 part in 100, besides rounding. That's whatever the wall's loss, and even if it covers
+  only part of the opening. Copies that are over 0.2 mm apart each charge the opening's loss.
+- So that a longer wall never costs less, one that's that parallel but strays further stays shut, and
+  costs at least the opening's loss where it's within 0.2 mm. A wall that's wholly within 0.2 mm of an
+  opening, at any angle, costs no more than the opening.
 - The threshold isn't rounded to two decimals, so `usable 20.001` needs a spot that shows 20.01.
 - Channels are compared as numbers, so `--channels 1,01` is a repeat. The report, and a channel that's
   rewritten, have no leading zeros.

@@ -45,11 +45,19 @@ Nearer than a meter, d counts as 1.
 - **Rounding error** of up to 0.1 mm on each axis is forgiven in all of those. That's the wall's
   error and the ray's together, so it covers a plan whose coordinates all have four decimals. But an
   error in STEP adds up from spot to spot, so write a step such as a third with twelve decimals.
+- **Just beyond 0.1 mm, it may go either way.** The limit is 0.103 mm, to leave room for rounded
+  joints, and a joint can move a wall across it.
+- **A transmitter on a slanted wall needs four decimals.** With three it may be behind the wall, which
+  changes half the map.
 - **A plan that's rounded to the millimeter may pay twice for a corner.** The ray from (0, 0) to
   (9, 3) pays once for grazing a corner at (1, 0.3333), but twice at (1, 0.333).
-- **A joint in a slanted wall** should have six decimals. Rounding it bends the wall, and with four
-  that occasionally changes a few spots by the wall's whole loss. With three, it can move the wall
-  off a transmitter that's on it, which changes much of the map.
+- **A slanted wall that's drawn twice to the millimeter** may be paid for twice, and opened in only
+  one copy. Four decimals mend both.
+- **A joint in a slanted wall** should have six decimals. A transmitter, a spot or an opening that's
+  within 0.1 mm of the wall then stays on it, though a ray that's almost along the wall may pay for a
+  short piece further on. With four, a joint occasionally changes a few spots by the wall's whole loss.
+  It can also move the wall off a transmitter that's barely on it, which changes much of the map, and
+  with three that's common.
 
 Time grows with spots × transmitters × walls. 40,000 spots, 40 transmitters and 1,250 walls take
 about 5 seconds on four cores.
@@ -60,20 +68,23 @@ about 5 seconds on four cores.
 
 Trace each wall whole, and draw its openings on top, before or after it. The map, the report and the
 channels are what they'd be if you had cut each opening out by hand, and drawn it in the gap as a wall.
+One that's rounded off its wall counts as lying exactly on it, between the points nearest to its ends.
+It never moves the wall, so a ray that stays over a millimeter from every opening pays as if there
+were none.
 
 - **A ray through an opening** pays its loss in place of the wall's, whether that's less or more.
   Where the opening ends and the wall goes on, it pays the greater of the two, once.
 - **Both ends must be on the wall,** within 0.1 mm on each axis, and may reach its ends. An opening
   that isn't along a wall, or has no length, is a mistake, and the message gives its line.
 - **A wall that's drawn in pieces** with the same loss is one wall, so an opening may span a joint.
-  Where the loss changes, draw an opening on each side.
-- **A wall that's drawn twice** is opened in both copies. Where openings overlap, the greater loss
-  applies.
+  One across walls of different losses is a mistake, so draw an opening on each side.
+- **A wall that's drawn twice** is opened in both copies, since an opening opens every wall that it
+  runs along within 0.2 mm. Where openings overlap, the greater loss applies.
 - **An opening in a slanted wall needs four decimals, and should have six.** With four, on the wall's
-  ends too, it's accepted, and with three it may be refused. But its ends become joints in the wall,
-  so with four they occasionally change a few spots, as any rounded joint does.
+  ends too, it's accepted, and with three it may be refused. But with four, a ray right through its
+  end may rarely pay the lesser of the two losses.
 
-Each opening costs as much time as two more walls. Finding their walls takes a time that grows with
+Each opening costs as much time as two or three walls. Finding their walls takes a time that grows with
 openings × walls: 3 seconds for 10,000 in 20,000 walls, and a minute for 50,000 in 100,000.
 
 ## The report
@@ -96,31 +107,34 @@ down, and is empty if there are no spots.
 
 This prints the plan again, with each transmitter that isn't `fixed` on one of the listed channels.
 Only the channel numbers that change are rewritten. Add `--report` to get the report for the chosen
-channels in its place.
+channels in its place. Giving `--channels` twice is a wrong command line.
 
 - **With up to 100,000 possible choices,** such as ten transmitters on three channels, you get the
   one with the most usable spots. Among equals it changes the fewest transmitters, and then has the
   lowest channel for the first, for the second, and so on.
 - **With more, the choice may not be the best.** It's one where no spot is gained by moving one
   transmitter to another listed channel, or by swapping the channels of two, fixed ones aside. The
-  same input always gets the same answer.
+  same input always gets the same answer. It may be well short of the best, such as 75 usable spots
+  where 103 were possible. Marking some transmitters `fixed` can bring the choices within 100,000.
 - **A plan never gets worse,** if each transmitter was fixed or on a listed channel already. It comes
   back with more usable spots, or exactly as it was.
 - **Spots × transmitters may be at most 20 million,** for this option alone. A larger plan gets exit
   code 1, and needs a larger step.
 
 Three channels for 40 transmitters, 40,000 spots and 1,250 walls take about 7 seconds on four cores,
-and twice that with `--report`. At the limit, expect half a minute and 500 MB. Time also grows with
-the square of the transmitters that aren't fixed: 500 take about 40 seconds, and 1,000 take minutes.
+and twice that with `--report`. At the limit, expect up to half a minute and 650 MB. Five transmitters
+take 2 seconds there, however many channels are listed. These take longer:
+- Time grows with the square of the transmitters that aren't fixed: 500 take about 40 seconds, and
+  1,000 take minutes.
+- Ties are slow, when there are nearly 100,000 choices and a fixed transmitter on each listed channel.
+  Fifteen that tie at every spot take two and a half minutes at the limit.
 
 ## What's proved
 The proofs are about the calculation, between reading the plan and printing the answer. "Within
-0.1 mm" is on each axis.
+0.1 mm" is on each axis, and means 0.103 mm exactly. Likewise, 0.2 mm means 0.206.
 
-**In a plan with openings, the rules about walls are proved only of the pieces left after cutting,**
-and not of the walls as you drew them. That matters when an opening is rounded off its wall, since
-cutting it bends the wall. A transmitter that was on the wall may then be behind it, and adding a
-wall in line with that one may lower a loss. Either can change half the map (see REVIEWS.md).
+**In a plan with openings, the rules about walls are proved of the pieces left after cutting.** For
+the walls as you drew them, reordering and redrawing are then only tested.
 
 **Every spot gets a ratio.** Reading any input ends in a plan or a message, and every spot of a plan
 gets a finite ratio. That takes enough memory, and a `log10` and a `pow` whose answers are in range,
@@ -131,11 +145,15 @@ their rules are about the runs that do.
 - Reordering the walls changes no spot's ratio.
 - Nor does redrawing a wall as two pieces, whose joint is exactly on the wall.
 - Neither of those changes any of the report's counts, or the channels that are chosen.
+- Rounding joints to six decimals leaves a point that was 0.1 mm or less from a piece on that piece,
+  which is then free for every ray that starts or ends there. The other pieces are only tested.
 
 **Walls and corners**
 - A wall is in a ray's way just when it comes within 0.1 mm of the ray, unless the ray starts on it,
   ends on it or runs along it. "On" is within 0.1 mm of the wall's line, and "along" is with both of
   the wall's ends that near the ray's line.
+- An opening, or a piece that's left beside one, is in the way just when its whole wall would be, and
+  the ray comes within 0.1 mm of that piece without running along it.
 - A ray pays at least the loss of each wall in its way, and no more than all of those together.
 - Adding walls never lowers a ray's loss.
 - Walls that pass within 0.1 mm of one point of a ray are a corner. Whatever else is in the plan, a
@@ -149,12 +167,15 @@ their rules are about the runs that do.
 tested, and these rules are about the joined walls.
 - An opening that has a length, and both ends within 0.1 mm of one wall, counts as along a wall.
 - An opening that's accepted has walls along all of it, give or take 0.2 mm where each wall stops.
-- Each opening becomes a wall with its own loss. Every other piece that's left has the loss of the
-  wall it came from, and both ends within 0.1 mm of that wall.
-- An opening is cut out of every wall that both of its ends are within 0.1 mm of. A second copy of the
-  wall that's a little further from one end may stay shut, with no message (see REVIEWS.md).
-- Cutting takes nothing from a wall but its openings, and up to 0.2 mm beside each. A wall with no
-  opening along it is unchanged.
+- An opening never moves a wall: it and every piece that's left are exactly on a wall's line. So a
+  wall that the transmitter or the spot is on stays free.
+- An opening is cut out of every wall that both of its ends are within 0.2 mm of, and is drawn there
+  with its own loss.
+- Every other piece has the loss of the wall it came from. But a wall that's wholly within 0.2 mm of
+  an opening may have that opening's loss, if it's less.
+- Cutting takes nothing from a wall but what's within 0.2 mm of an opening, and up to 0.2 mm beside
+  that. A wall that no opening reaches is unchanged.
+- Adding a wall that isn't joined to another never lowers a ray's loss.
 - In a plan with no openings, the walls aren't joined or cut at all.
 
 **The ratio**
@@ -190,7 +211,10 @@ that's found in any line ends in exit code 1, with a message.
   either meet a corner or miss it clearly, and one that misses by about 0.1 mm can go either way.
 - That a plan with openings gives the same answers as one that's cut by hand, and that reordering or
   redrawing its walls changes nothing. That goes too for opening a copy that covers only part of an
-  opening, leaving alone a wall that just meets or crosses one, and which joints one may span.
+  opening, leaving alone a wall that just meets or crosses one, which joints one may span, and finding
+  the wall's nearest point to its end.
+- That a ray a millimeter from every opening pays as if there were none, and that no loss is lowered
+  by making a wall longer in a plan with openings. Those plans crowd everything around the tolerance.
 - What each line of a plan means, which lines are mistakes, and that every wall and opening that's
   read gets to the calculation.
 - Laying out the grid and writing the CSV, with the report's percents.
