@@ -70,7 +70,7 @@ pub spec fn shows_usable(plan: Plan, index: Int) -> Bool {
 }
 
 pub spec fn usable_among(plan: Plan, spots: Int) -> Int {
-  range_list(0, spots).count(index => shows_usable(plan, index))
+  range_list(0, spots).sum(index => if shows_usable(plan, index) { 1 } else { 0 })
 }
 
 fn verdict_at(plan: Plan, index: i128) -> Verdict {

@@ -9,7 +9,8 @@ spec fn is_found_usable(survey: Survey, spot: Int, channels: [Channel]) -> Bool 
 }
 
 pub spec fn is_count(count: Int, survey: Survey, channels: [Channel]) -> Bool {
-  count == range_list(0, survey.spots).count(spot => is_found_usable(survey, spot, channels))
+  count == range_list(0, survey.spots)
+      .sum(spot => if is_found_usable(survey, spot, channels) { 1 } else { 0 })
     and every spot in 0..survey.spots { is_judged(survey, spot, channels) }
 }
 
