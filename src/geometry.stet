@@ -114,10 +114,8 @@ proof fn advance_is_short(width: Int, height: Int, x: Int, y: Int, most: Int) {
   spec square = width * width + height * height
   claim square > 0 and ((width * x + height * y) * extent).abs() <= 2 * most * square
 
-  prove (width * x + height * y).abs() <= most * extent
   prove extent * extent <= 2 * square
   mul_monotonic((width * x + height * y).abs(), most * extent, extent)
-  mul_monotonic(extent * extent, 2 * square, most)
 }
 
 // Whether the points are on opposite sides of the line, with neither of them on it.

@@ -32,7 +32,6 @@ pub fn between(gaps: [Stretch], extent: Position, stub: Position) -> List<Stretc
   var left = List<Stretch>(), start: Position = 0
   for index, gap in sorted {
     invariant every done in sorted[..index] { done.end <= start }
-    invariant every piece in left { is_clear(piece, gaps, extent) }
     invariant if index == 0 {
       start == 0
     } else {

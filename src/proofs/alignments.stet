@@ -81,6 +81,8 @@ proof fn reach_is_one_stretch(
 
   prove every at in head + 1..positions - tail { is_within(margin, from, to, at, positions) } by {
     stays_within(from, to, positions, margin, head, at)
+
+    // The same, from the other end.
     stays_within(to, from, positions, margin, tail, positions - at)
   }
 }
@@ -93,7 +95,4 @@ proof fn stays_within(from: Int, to: Int, positions: Int, margin: Int, count: In
   spec offset = from * (positions - at) + to * at
   claim if from >= to { offset <= margin * positions }
   claim if from <= to { offset >= -margin * positions }
-
-  mul_monotonic(count + 1, at, (from - to).abs())
-  if from.abs() <= margin { mul_monotonic(from.abs(), margin, positions) }
 }

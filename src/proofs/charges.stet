@@ -19,11 +19,6 @@ pub spec fn blocks(wall: Wall, ray: Segment) -> Bool {
     }
 }
 
-proof fn touches_if_in_the_way(wall: Wall, ray: Segment) {
-  claim (wall.touch(ray) is not none) == blocks(wall, ray)
-  claim if wall.touch(ray) is some(touch) { touch.loss == wall.loss }
-}
-
 // A ray pays at least the loss of any wall in its way, and no more than all of those together.
 pub proof fn only_walls_in_the_way_count(walls: [Wall], ray: Segment) {
   require walls.size <= max_walls
@@ -36,9 +31,6 @@ pub proof fn only_walls_in_the_way_count(walls: [Wall], ray: Segment) {
     <= walls.sum(wall => if blocks(wall, ray) { wall.loss } else { 0 })
 
   touches_add_up(walls, ray)
-  prove every wall in walls { wall.touch(ray) returns _ }
-  spec touches = walls.filter_map(wall => wall.touch(ray))
-  prove loss_along(ray, walls) <= touches.sum(touch => touch.loss)
 }
 
 // No wall lets a signal through the others more easily. So whatever a ray is shown to pay for some
@@ -54,10 +46,7 @@ proof fn touches_add_up(walls: [Wall], ray: Segment) {
   claim walls.filter_map(wall => wall.touch(ray)).sum(touch => touch.loss)
     == walls.sum(wall => if blocks(wall, ray) { wall.loss } else { 0 })
 
-  if walls.last() is some(last) {
-    touches_add_up(walls[..walls.size - 1], ray)
-    touches_if_in_the_way(last, ray)
-  }
+  if walls.last() is some(last) { touches_add_up(walls[..walls.size - 1], ray) }
 }
 
 // The line ends at the corner, or goes through it.
@@ -117,13 +106,7 @@ pub proof fn a_corner_is_one_crossing(
 
   only_walls_in_the_way_count(walls, ray)
   spec touches = walls.filter_map(wall => wall.touch(ray))
-  prove every touch in touches { touch.start * whole <= at <= touch.end * whole }
   if walls.size > 0 { common_point_meets(touches, at, whole) }
-  prove crossings.all_meet(touches)
-  prove loss == 0 or any touch in touches { touch.loss == loss }
-  prove every touch in touches {
-    any wall in walls { wall.loss == touch.loss }
-  }
 }
 
 proof fn common_point_meets(touches: [Touch], at: Int, whole: Int) {

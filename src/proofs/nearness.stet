@@ -92,10 +92,7 @@ proof fn on_means_near(line: Segment, point: Point) {
     near_is_on(point, line, at.share, at.whole)
   }
 
-  if line.extent() > 0 and line.side(point) == :on {
-    nearest_is_near(line, point)
-    near_means_on(point, line, Fraction { share: nearest(line, point), whole: line.extent() })
-  }
+  if line.extent() > 0 and line.side(point) == :on { nearest_is_near(line, point) }
 }
 
 // The point is within 0.1 mm, on each axis, of the segment itself.

@@ -26,7 +26,6 @@ pub proof fn the_right_pieces_are_in_the_way(
     == (is_in_the_way(line, ray) and reaches(line, own.start, own.end, ray) and not is_along)
 
   if is_in_the_way(line, ray) {
-    in_the_way_is_close(line, ray)
     reaches_unless_to_one_side(line, own.start, own.end, ray)
     reaches_unless_to_one_side(line, own.start, own.start, ray)
     reaches_unless_to_one_side(line, own.end, own.end, ray)
@@ -89,13 +88,7 @@ proof fn margin_is_between(
   spec (low, high) = if from <= to { (start, end) } else { (end, start) }
   spec middle = blend(from, to, share, whole)
   mul_monotonic(start * whole, share * extent, (to - from).abs())
-  mul_monotonic(share * extent, end * whole, (to - from).abs())
-  prove blend(from, to, low, extent) * whole
-      <= middle * extent
-      <= blend(from, to, high, extent) * whole by {
-    cases from <= to
-  }
-
+  mul_monotonic(share * extent, end * whole, (to - from).abs())  // So `middle` is between the two.
   order_is_kept(blend(from, to, low, extent), middle, margin, extent, whole)
   order_is_kept(-blend(from, to, high, extent), -middle, margin, extent, whole)
 }
@@ -103,8 +96,6 @@ proof fn margin_is_between(
 proof fn order_is_kept(a: Int, b: Int, limit: Int, m: Int, n: Int) {
   require m > 0, n > 0, a * n <= b * m, b <= limit * n
   claim a <= limit * m
-
-  mul_monotonic(b, limit * n, m)
 }
 
 proof fn zero_is_between(from: Int, to: Int, extent: Int, start: Int, end: Int) {
@@ -112,8 +103,6 @@ proof fn zero_is_between(from: Int, to: Int, extent: Int, start: Int, end: Int) 
   require min(blend(from, to, start, extent), blend(from, to, end, extent)) < 0
   require max(blend(from, to, start, extent), blend(from, to, end, extent)) > 0
   claim from > to and start * (from - to) <= from * extent <= end * (from - to)
-
-  mul_monotonic(start, end, from - to)
 }
 
 proof fn within_margin_reaches(
@@ -139,12 +128,10 @@ proof fn within_margin_reaches(
     whole: whole * ray.extent(),
   }
 
-  prove width * y - height * x == blend(ray.offset(line.from), ray.offset(line.to), share, whole)
   gaps_are_the_offset(x, y, width, height, at.on_ray, ray.extent())
-  mul_monotonic(start * whole, share * line.extent(), ray.extent())
-  mul_monotonic(share * line.extent(), end * whole, ray.extent())
-  prove is_in_stretch(at, line, start, end)
-  prove lines_are_close(line, ray, at)
+
+  // That meeting is the one that `reaches` asks for.
+  prove is_in_stretch(at, line, start, end) and lines_are_close(line, ray, at)
 }
 
 proof fn gaps_are_the_offset(x: Int, y: Int, width: Int, height: Int, along: Int, extent: Int) {

@@ -72,10 +72,6 @@ pub proof fn a_corner_adds_one_crossing(
     touch_has_point(wall, ray, share, whole)
   }
 
-  prove every touch in touches {
-    touch.start * whole <= ray.extent() * share <= touch.end * whole and touch.loss <= greatest
-  }
-
   if corner.size > 0 { common_point_meets(touches, ray.extent() * share, whole) }
   crossings.one_crossing(touches)
   prove (others + corner).filter_map(wall => wall.touch(ray)) == rest + touches
@@ -188,7 +184,6 @@ proof fn met_means_touched(wall: Wall, ray: Segment, place: Place) {
     and touch.loss == wall.loss
 
   touch_has_point(wall, ray, place.share, place.whole)
-  touch_is_its_stretch(wall, ray)
   if wall.touch(ray) is some(touch) {
     offset_in_measures(wall.line, ray, place.span.start, ray.extent())
     offset_in_measures(wall.line, ray, place.span.end, ray.extent())
@@ -219,7 +214,6 @@ proof fn touches_find_places(walls: [Wall], ray: Segment, places: [Place]) {
       any place in places { is_touch_at(touch, ray.extent(), place) }
     }
   } by {
-    touches_if_in_the_way(wall, ray)
     if places.first_where(place => is_met_at(wall, ray, place)) is some(place) {
       met_means_touched(wall, ray, place)
     }
@@ -246,7 +240,6 @@ proof fn places_find_touches(walls: [Wall], ray: Segment, places: [Place]) {
     if walls.first_where(wall => is_met_at(wall, ray, place) and wall.loss == place.span.loss)
         is some(wall) {
       met_means_touched(wall, ray, place)
-      prove wall.touch(ray) is some(touch) and touches.has(touch)
     }
   }
 }

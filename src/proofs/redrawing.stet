@@ -290,8 +290,6 @@ pub proof fn cutting_is_ignored(before: [Wall], after: [Wall], cut: Cut, ray: Se
   direction_is_ignored(cut.first, first, ray)
   direction_is_ignored(cut.second, second, ray)
   pieces_touch_as_the_whole(cut.whole, first, second, cut.joint, ray)
-  prove cut.whole.touch(ray) returns _
-  prove first.touch(ray) returns _ and second.touch(ray) returns _
 
   // So both plans have the same touches.
   pieces_stand_in(before, after, cut, ray)

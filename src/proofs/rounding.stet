@@ -113,7 +113,6 @@ pub proof fn a_rounded_joint_leaves_a_point_on_its_wall(
 
   joint_moves_little(piece.from.x, piece.to.x, meant.from_x, meant.to_x, point.x, at, scale)
   joint_moves_little(piece.from.y, piece.to.y, meant.from_y, meant.to_y, point.y, at, scale)
-  near_means_within(point, piece, at)
   holds_just_what_is_near(piece, point)
 }
 
@@ -136,7 +135,6 @@ proof fn joint_moves_little(
   claim ((point - from) * at.whole - (to - from) * at.share).abs() <= forgiven * at.whole
 
   blend_keeps_error(from, to, meant_from, meant_to, at.share, at.whole, scale, 1)
-  errors_add_up(blend(from, to, at.share, at.whole), point * at.whole, meant, at.whole, scale, 1)
 }
 
 proof fn blend_keeps_error(
