@@ -1,4 +1,5 @@
 // Points and lines on the floor. All of it is in whole micrometers, so the arithmetic is exact.
+part proofs/geometry
 
 const micrometers_per_meter = 1_000_000
 
@@ -100,22 +101,6 @@ fn Segment.advance(self, x: Shift, y: Shift) -> Int {
   scaled = (width * x + height * y) * @extent()
   proof rounding_keeps_limit(scaled, square, 2 * max(x.abs(), y.abs()))
   Int((scaled + square / 2).floor_div(square))
-}
-
-proof fn rounding_keeps_limit(scaled: Int, square: Int, limit: Int) {
-  require square > 0, scaled.abs() <= limit * square
-  claim -limit <= (scaled + square / 2).floor_div(square) <= limit
-}
-
-proof fn advance_is_short(width: Int, height: Int, x: Int, y: Int, most: Int) {
-  require width != 0 or height != 0, x.abs() <= most, y.abs() <= most
-
-  spec extent = width.abs() + height.abs()
-  spec square = width * width + height * height
-  claim square > 0 and ((width * x + height * y) * extent).abs() <= 2 * most * square
-
-  prove extent * extent <= 2 * square
-  mul_monotonic((width * x + height * y).abs(), most * extent, extent)
 }
 
 // Whether the points are on opposite sides of the line, with neither of them on it.
