@@ -1,10 +1,7 @@
 #!/bin/sh
 # Checks that choosing channels for a few transmitters takes under half a minute, at the limit of 20
-# million spots times transmitters. Run it with the built program's full path in PROGRAM.
+# million spots times transmitters.
 set -e
-folder=$(mktemp -d)
-trap 'rm -r "$folder"' EXIT
-cd "$folder"
 
 # five CHANNEL...
 five() {
