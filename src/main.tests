@@ -114,6 +114,11 @@ test "a mistake on any line, among good ones, leaves no map" with scenarios {
   expect_mistake("", lines.join("\n"), "line {at + 1}: a loss must be a number, not 'thick'")
 }
 
+test "a line that's missing is named" with scenarios {
+  plan = "grid 0 0 4 4 2\nloss-at-1m 40\nloss-per-decade 30\ntransmitter 1 1 20 1\n"
+  expect_mistake("", plan, "the plan needs a line 'noise DBM'")
+}
+
 test "a mistake gets the same answer with any option" with scenarios {
   options = each("--report", "--channels 1,6", "--report --channels 1,6")
   plan = "{open_floor}\nwall 1 2"
@@ -139,6 +144,15 @@ test "a mistyped opening gets a message with its line, and no other output" with
   expect_mistake(options, "{start}\n{lines}\n", message)
 }
 
+test "an opening can't span a millimeter's gap, or a change of loss" with scenarios {
+  (options, lines, number) = each(
+    ("", "wall 0 0 3.2 0 12\nwall 9 0 3.201 0 12\nopening 2.25 0 4.25 0 2", 8),
+    ("--report", "opening 2.25 0 4.25 0 2\nwall 0 0 3.2 0 12\nwall 9 0 3.2 0 5", 6),
+  )
+  plan = "grid 0 1 10 1 1\n{no_fading}\ntransmitter 3 -1 20 1\n{lines}\n"
+  expect_mistake(options, plan, "line {number}: the opening doesn't lie along a wall")
+}
+
 // The map
 
 test "a second transmitter interferes only on the same channel" with scenarios {
@@ -147,6 +161,20 @@ test "a second transmitter interferes only on the same channel" with scenarios {
   with_tool(() => {
     expect run_command("", input: plan).stdout.ends_with("\n{row}\n")
   })
+}
+
+test "a spot adds up its rivals and the noise, and in a tie shows the worse ratio" with scenarios {
+  plan = """
+    grid 0 0 20 0 5
+    noise -60
+    loss-at-1m 40
+    loss-per-decade 20
+    transmitter 0 0 20 6
+    transmitter 20 0 20 1
+    transmitter 10 20 20 1
+    transmitter 10 -20 20 1
+    """
+  expect_output("", plan, "y/x,0,5,10,15,20\n0,40.00,26.02,2.92,9.20,23.87\n")
 }
 
 const four_radios = """
@@ -192,6 +220,19 @@ test "the diagonal pays once for a room's corner, however the room is drawn" wit
   )
   map = "y/x,0,5,10\n10,47.00,46.03,36.99\n5,53.02,43.01,39.03\n0,70.00,46.02,40.00\n"
   expect_output("", "{open_floor}\n{room}", map)
+}
+
+test "a corner costs one wall, and a wall that a ray starts on or follows is free" with scenarios {
+  plan = """
+    grid 0 0 6 6 3
+    transmitter 0 0 20 1
+    wall -1 1 1 -1 20
+    wall 2 2 2 5 10
+    wall 2 2 5 2 3
+    wall 1 0 5 0 30
+    wall 4 0 4 -2 4
+    """
+  expect_map(plan, "y/x,0,3,6\n6,70.00,60.00,60.00\n3,70.00,60.00,67.00\n0,70.00,70.00,66.00\n")
 }
 
 test "a step of many decimals still reaches a far corner's ray" with scenarios {
@@ -261,6 +302,18 @@ test "an opening opens both copies of a wall, and the greater of two openings ap
     """
   map = "y/x,1,3,5,7,9,11,13,15,17\n4,58.00,69.00,69.00,65.00,65.00,65.00,65.00,58.00,58.00\n"
   expect_map(plan, map)
+}
+
+test "a wall that crosses a door at a very shallow angle stays shut" with scenarios {
+  plan = """
+    grid 2 1 11 1 1
+    transmitter 3 -1 20 1
+    wall 0 0 9 0 12
+    wall 0 -0.003 6 0.003 7
+    opening 2 0 4 0 1
+    """
+  row = "1,62.00,63.00,62.00,51.00,51.00,51.00,51.00,58.00,58.00,58.00"
+  expect_map(plan, "y/x,2,3,4,5,6,7,8,9,10,11\n{row}\n")
 }
 
 // Openings that are rounded off their walls
@@ -335,6 +388,18 @@ test "a six-decimal joint doesn't take an opening off its wall" with scenarios {
   expect_map("{plan}\n{each("wall 0 0 7 3 12", jointed_wall)}", map)
 }
 
+test "a door may span a joint whose two sides were rounded apart" with scenarios {
+  plan = """
+    grid 0 1 10 1 1
+    transmitter 3 -1 20 1
+    wall 0 0 3.2 0 12
+    wall 9 0 3.2001 0.0001 12
+    opening 2.25 0 4.25 0 2
+    """
+  row = "1,58.00,58.00,68.00,68.00,68.00,68.00,58.00,58.00,58.00,58.00,58.00"
+  expect_map(plan, "y/x,0,1,2,3,4,5,6,7,8,9,10\n{row}\n")
+}
+
 // The report
 
 test "the report counts each transmitter's spots" with scenarios {
@@ -392,6 +457,14 @@ test "the plan is printed again with the chosen channels" with scenarios {
     scenarios.write_file("corridor.plan", corridor(1))
     expect run_command("--channels 11,1,6 corridor.plan") == CommandResult { stdout: corridor(6) }
   })
+}
+
+test "choosing finds each channel among comments and any line endings" with scenarios {
+  plan = "\u{feff}# transmitter 0 0 14 44\rgrid 0 0 30 4 2\rnoise -92\rloss-at-1m 46.5\n"
+    + "loss-per-decade 28\r\ntransmitter 2 1 14 44 # not fixed\rtransmitter 11 3 14 44\r"
+    + "transmitter 19 1 14 36\tfixed\rtransmitter 28 3 14 7"
+  chosen = plan.replace("2 1 14 44", "2 1 14 40").replace("28 3 14 7", "28 3 14 48")
+  expect_output("--channels 52,36,48,40,44", plan, chosen)
 }
 
 test "a plan that can't be bettered comes back as it was" with scenarios {
