@@ -1,8 +1,16 @@
 // Doors, windows and hatches. Each is cut out of the walls that it lies along, and drawn in the gap
 // on the wall's own line, so nothing that traces a ray needs to know of them.
+//
+// Accepting an opening and cutting it are two questions, so they're measured in two ways.
+// - It's accepted if walls cover all of it. That's asked of several walls together, so `overlap`
+//   measures each along the opening. It uses `position`, which goes with an error on each axis, and
+//   the plain tolerance, so that a mistyped opening is refused.
+// - It's cut out of each wall by itself, even one that covers just a part of it. So `align`
+//   measures along the wall, which mustn't move. It uses `foot`, to put the opening squarely on the
+//   wall, and twice the tolerance, to reach every copy of that wall.
 import ./alignments { align }
 import ./geometry { Segment }
-import ./overlaps { has_length, is_held, overlap, uncovered }
+import ./overlaps { has_length, is_held, overlap }
 import ./stretches { Stretch }
 import ./walls { Wall }
 
@@ -23,19 +31,11 @@ pub fn is_along_a_wall(line: Segment, walls: [Wall]) -> Bool {
       every done in along[..index] { not is_held(line, done.line) }
     }
 
-    if is_covered(line, along.filter(piece => piece.loss == wall.loss)) { return true }
+    alike = along.filter(other => other.loss == wall.loss)
+    if overlaps.is_covered(line, alike.map(other => other.line)) { return true }
   }
 
   false
-}
-
-fn is_covered(line: Segment, walls: [Wall]) -> Bool {
-  claim if has_length(line) and any wall in walls { is_held(line, wall.line) } { result }
-  claim if result {
-    every at in 0..=line.extent() { is_by_any(at, line, walls) }
-  }
-
-  uncovered(line, walls.map(wall => wall.line)).is_empty()
 }
 
 // What's left of the wall, and its openings. Openings that overlap are all drawn, and a ray pays

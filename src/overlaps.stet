@@ -1,9 +1,11 @@
-// Where segments run along each other, despite rounding error.
+// Whether walls run along all of an opening, despite rounding error. That decides if it's accepted.
+// Several walls may share an opening, so all of them are measured by positions along the opening.
 import ./geometry { Point, Segment }
 
 part proofs/overlaps
 
-// Sorts points along a line. The offset settles a tie, so that a list's order never does.
+// Sorts points along a line. Of two at one position, just one may be close to the next wall's end.
+// So the offset settles a tie, or the order of the walls would decide if an opening is accepted.
 fn rank(line: Segment, point: Point) -> (Int, i128) { (line.position(point), line.offset(point)) }
 
 // The ends of each segment that are on the other.
@@ -29,7 +31,7 @@ fn outermost(points: [Point], line: Segment) -> Segment {
   Segment { from, to }
 }
 
-// The stretch that two segments share, in the first one's direction. There's none if they only meet
+// The part that two segments share, in the first one's direction. There's none if they only meet
 // or cross. A short segment's line soon strays when its ends are rounded, so this never follows a
 // line past its ends.
 pub fn overlap(line: Segment, other: Segment) -> Segment? {
@@ -54,40 +56,37 @@ pub fn overlap(line: Segment, other: Segment) -> Segment? {
 }
 
 // Whether more than a rounding error is left between two points of a line.
-fn has_room(line: Segment, from: Point, to: Point) -> Bool {
+fn is_gap(line: Segment, from: Point, to: Point) -> Bool {
   line.position(from) < line.position(to) and not from.is_close_to(to)
 }
 
-// The pieces of a segment that none of the others runs along. They end just where those others do.
-pub fn uncovered(line: Segment, others: [Segment]) -> List<Segment> {
+// Whether the others, taken together, run along the whole segment.
+pub fn is_covered(line: Segment, others: [Segment]) -> Bool {
   claim never panics
   claim terminates
-  claim if every other in others { overlap(line, other) is none } { result == [line] }
-
-  // The pieces are on the segment, and none reaches into a stretch that's covered.
-  claim every piece in result { is_held(piece, line) }
-  claim every other in others {
-    if overlap(line, other) is some(cover) {
-      every piece in result { are_apart(piece, cover, line) }
+  claim if has_length(line) and any other in others { is_held(line, other) } { result }
+  claim if result {
+    every at in 0..=line.extent() {
+      any other in others { runs_by(other, at, line) }
     }
   }
 
-  // No hole is left anywhere else.
-  claim every at in 0..=line.extent() {
-    (any piece in result { spans(piece, at, line) }) or any other in others {
-      overlap(line, other) is some(cover) and almost_spans(cover, at, line)
+  // It's only refused if there's a step along it that none of them takes.
+  claim if not result and line.extent() > 0 {
+    any at in 0..line.extent() {
+      every other in others {
+        if overlap(line, other) is some(cover) { skips(cover, at, line) }
+      }
     }
   }
-
-  claim if has_length(line) and any other in others { is_held(line, other) } { result.is_empty() }
 
   var covers = others.filter_map(other => overlap(line, other))
-  if covers.is_empty() { return [line] }
+  if covers.is_empty() { return false }
   covers.sort_by(cover => rank(line, cover.from))
-  between(covers, line)
+  not has_gap(line, covers)
 }
 
-fn between(covers: [Segment], line: Segment) -> List<Segment> {
+fn has_gap(line: Segment, covers: [Segment]) -> Bool {
   proved require not covers.is_empty(), every cover in covers { is_cover(cover, line) }
   proved require every i, cover in covers {
     every later in covers[i..] { line.position(cover.from) <= line.position(later.from) }
@@ -95,26 +94,36 @@ fn between(covers: [Segment], line: Segment) -> List<Segment> {
 
   claim never panics
   claim terminates
-  claim every piece in result { is_piece(piece, line, covers) }
-  claim every at in 0..=line.extent() { is_accounted_for(at, line, result, covers) }
-
-  var pieces = List<Segment>(), from = line.from
-  for index, cover in covers {
-    invariant line.holds(from) and line.position(from) >= 0
-    invariant every done in covers[..index] { line.position(done.to) <= line.position(from) }
-    invariant every piece in pieces { is_piece(piece, line, covers) }
-    invariant if index == 0 {
-      from == line.from
-    } else {
-      every at in 0..=line.position(from) { is_accounted_for(at, line, pieces, covers) }
+  claim if result {
+    any at in 0..line.extent() { is_skipped(at, line, covers) }
+  } else {
+    every at in 0..=line.extent() {
+      any cover in covers { almost_spans(cover, at, line) }
     }
-
-    invariant index == 0 or any done in covers { spans(done, line.position(from), line) }
-
-    if has_room(line, from, cover.from) { pieces.push(Segment { from, to: cover.from }) }
-    if rank(line, cover.to) > rank(line, from) { from = cover.to }
   }
 
-  if has_room(line, from, line.to) { pieces.push(Segment { from, to: line.to }) }
-  pieces
+  var reached = line.from
+  for index, cover in covers {
+    invariant line.holds(reached) and line.position(reached) >= 0
+    invariant every done in covers[..index] { line.position(done.to) <= line.position(reached) }
+    invariant if index == 0 {
+      reached == line.from
+    } else {
+      every at in 0..=line.position(reached) {
+        any done in covers { almost_spans(done, at, line) }
+      }
+    }
+
+    invariant index == 0 or any done in covers { spans(done, line.position(reached), line) }
+
+    if is_gap(line, reached, cover.from) {
+      prove is_skipped(line.position(reached), line, covers)
+      return true
+    }
+
+    if rank(line, cover.to) > rank(line, reached) { reached = cover.to }
+  }
+
+  prove is_skipped(line.position(reached), line, covers)
+  is_gap(line, reached, line.to)
 }

@@ -2,9 +2,9 @@ part of overlaps
 
 pub spec fn has_length(line: Segment) -> Bool { not line.from.is_close_to(line.to) }
 
-// Both of the piece's ends are on the line, and not past its ends.
-pub spec fn is_held(piece: Segment, line: Segment) -> Bool {
-  line.holds(piece.from) and line.holds(piece.to)
+// Both ends of the first are on the line, and not past its ends.
+pub spec fn is_held(inner: Segment, line: Segment) -> Bool {
+  line.holds(inner.from) and line.holds(inner.to)
 }
 
 // It's on the line, runs the same way, and isn't wholly past either end.
@@ -28,27 +28,26 @@ proof fn close_to_an_end(line: Segment, end: Point, point: Point) {
   claim line.holds(point)
 }
 
-// The piece includes this position along the line.
-pub spec fn spans(piece: Segment, at: Int, line: Segment) -> Bool {
-  line.position(piece.from) <= at <= line.position(piece.to)
+// The cover includes this position along the line.
+pub spec fn spans(cover: Segment, at: Int, line: Segment) -> Bool {
+  line.position(cover.from) <= at <= line.position(cover.to)
 }
 
 // A position adds up both axes, so 0.103 mm on each comes to 206.
-pub spec fn almost_spans(piece: Segment, at: Int, line: Segment) -> Bool {
-  line.position(piece.from) - 206 <= at <= line.position(piece.to) + 206
+pub spec fn almost_spans(cover: Segment, at: Int, line: Segment) -> Bool {
+  line.position(cover.from) - 206 <= at <= line.position(cover.to) + 206
 }
 
-pub spec fn are_apart(a: Segment, b: Segment, line: Segment) -> Bool {
-  line.position(a.to) <= line.position(b.from) or line.position(b.to) <= line.position(a.from)
+// The other segment runs along this position of the line, give or take rounding.
+pub spec fn runs_by(other: Segment, at: Int, line: Segment) -> Bool {
+  overlap(line, other) is some(cover) and almost_spans(cover, at, line)
 }
 
-spec fn is_piece(piece: Segment, line: Segment, covers: [Segment]) -> Bool {
-  is_held(piece, line)
-    and 0 <= line.position(piece.from) < line.position(piece.to) <= line.extent()
-    and every cover in covers { are_apart(piece, cover, line) }
+// The cover doesn't go from this position to the next.
+pub spec fn skips(cover: Segment, at: Int, line: Segment) -> Bool {
+  line.position(cover.to) <= at or at < line.position(cover.from)
 }
 
-spec fn is_accounted_for(at: Int, line: Segment, pieces: [Segment], covers: [Segment]) -> Bool {
-  (any piece in pieces { spans(piece, at, line) })
-    or any cover in covers { almost_spans(cover, at, line) }
+spec fn is_skipped(at: Int, line: Segment, covers: [Segment]) -> Bool {
+  every cover in covers { skips(cover, at, line) }
 }
