@@ -3,6 +3,7 @@
 // Adding a wall may make another longer, and mustn't lower any loss. So a longer wall is never
 // opened where a part of it wouldn't be, and all else here depends on its line and not on its ends.
 import ./geometry { Offset, Segment }
+import ./proofs/distances { opening_reach, position_error }
 import ./stretches { Stretch }
 
 part proofs/alignments

@@ -1,4 +1,6 @@
 // Points and lines on the floor. All of it is in whole micrometers, so the arithmetic is exact.
+import ./proofs/distances { position_error }
+
 part proofs/geometry
 
 const micrometers_per_meter = 1_000_000
@@ -56,11 +58,11 @@ pub fn Segment.side_at(self, other: Segment, at: Position) -> Side {
   side_of(offset, i128(@margin()) * other.extent())
 }
 
-// Whether the point is on the line, and not past either end.
-pub fn Segment.holds(self, point: Point, forgiven: u16 = tolerance) -> Bool {
-  min(@from.x, @to.x) - forgiven <= point.x <= max(@from.x, @to.x) + forgiven
-    and min(@from.y, @to.y) - forgiven <= point.y <= max(@from.y, @to.y) + forgiven
-    and @offset(point).abs() <= @extent() * forgiven
+// Whether the point is on the line, and not past either end, by more than `leeway` on each axis.
+pub fn Segment.holds(self, point: Point, leeway: u16 = tolerance) -> Bool {
+  min(@from.x, @to.x) - leeway <= point.x <= max(@from.x, @to.x) + leeway
+    and min(@from.y, @to.y) - leeway <= point.y <= max(@from.y, @to.y) + leeway
+    and @offset(point).abs() <= @extent() * leeway
 }
 
 // How far along the line the point is, from 0 at the segment's start to its extent at its end.
@@ -81,7 +83,7 @@ pub fn Segment.foot(self, point: Point) -> Int {
 pub fn Segment.slack(self) -> Position {
   require @extent() > 0
   claim never panics
-  claim result <= 206
+  claim result <= position_error
 
   @advance(tolerance * (@to.x - @from.x).sign(), tolerance * (@to.y - @from.y).sign())
 }

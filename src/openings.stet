@@ -11,6 +11,7 @@
 import ./alignments { align }
 import ./geometry { Segment }
 import ./overlaps { has_length, is_held, overlap }
+import ./proofs/distances { opening_reach, position_error }
 import ./stretches { Stretch }
 import ./walls { Wall }
 
@@ -83,7 +84,8 @@ fn what_is_left(wall: Wall, gaps: [Stretch]) -> List<Wall> {
 
   claim every at in 0..=wall.line.extent() {
     if stands_at(wall, at) {
-      (any piece in result { stands_at(piece, at) }) or any gap in gaps { gap.has(at, 206) }
+      (any piece in result { stands_at(piece, at) })
+        or any gap in gaps { gap.has(at, position_error) }
     }
   }
 

@@ -1,6 +1,7 @@
 // Whether walls run along all of an opening, despite rounding error. That decides if it's accepted.
 // Several walls may share an opening, so all of them are measured by positions along the opening.
 import ./geometry { Point, Segment }
+import ./proofs/distances { position_error }
 
 part proofs/overlaps
 

@@ -6,6 +6,7 @@
 import ./crossings { Touch }
 import ./decibels { Loss }
 import ./geometry { Point, Segment }
+import ./proofs/distances { forgiven, plan_error }
 import ./stretches { Stretch }
 
 part proofs/charges

@@ -6,23 +6,23 @@ pub spec fn is_footprint(stretch: Stretch, opening: Segment, wall: Segment) -> B
   stretch.start == max(min(a, b), 0) and stretch.end == min(max(a, b), wall.extent())
 }
 
-// Both of the opening's ends are within 0.2 mm of the wall, and it isn't all past one of its ends.
+// Both of the opening's ends are within 0.206 mm of the wall, and it isn't all past the wall's end.
 pub spec fn is_along(opening: Segment, wall: Segment) -> Bool {
   opaque
 
   wall.extent() > 0
-    and wall.holds(opening.from, 206)
-    and wall.holds(opening.to, 206)
+    and wall.holds(opening.from, opening_reach)
+    and wall.holds(opening.to, opening_reach)
     and max(wall.foot(opening.from), wall.foot(opening.to)) >= 0
     and min(wall.foot(opening.from), wall.foot(opening.to)) <= wall.extent()
 }
 
-// The opening is within 0.2 mm of the wall as it passes this position.
+// The opening is within 0.206 mm of the wall as it passes this position.
 pub spec fn passes(opening: Segment, at: Int, wall: Segment) -> Bool {
   (a, b) = (wall.foot(opening.from), wall.foot(opening.to))
   (from, to) = (wall.offset(opening.from), wall.offset(opening.to))
-  (a < at < b and is_within(206 * wall.extent(), from, to, at - a, b - a))
-    or (b < at < a and is_within(206 * wall.extent(), to, from, at - b, a - b))
+  (a < at < b and is_within(opening_reach * wall.extent(), from, to, at - a, b - a))
+    or (b < at < a and is_within(opening_reach * wall.extent(), to, from, at - b, a - b))
 }
 
 // An offset that changes steadily is within the margin after `at` of its positions.
@@ -32,14 +32,15 @@ spec fn is_within(margin: Int, from: Int, to: Int, at: Int, positions: Int) -> B
   (from * (positions - at) + to * at).abs() <= margin * positions
 }
 
-// The opening comes within 0.2 mm of the wall's line, and isn't over 0.2 mm short of the stretch.
+// The opening comes within 0.206 mm of the wall's line, and the stretch goes past its ends by no
+// more than rounding.
 spec fn is_abreast(stretch: Stretch, opening: Segment, wall: Segment) -> Bool {
   (a, b) = (wall.foot(opening.from), wall.foot(opening.to))
   (from, to) = (wall.offset(opening.from), wall.offset(opening.to))
-  min(a, b) - 206 <= stretch.start
-    and stretch.end <= max(a, b) + 206
-    and min(from, to) <= 206 * wall.extent()
-    and max(from, to) >= -206 * wall.extent()
+  min(a, b) - position_error <= stretch.start
+    and stretch.end <= max(a, b) + position_error
+    and min(from, to) <= opening_reach * wall.extent()
+    and max(from, to) >= -opening_reach * wall.extent()
 }
 
 // The stretch is on the wall, and the opening passes all that's between its ends.

@@ -1,9 +1,5 @@
 part of walls
 
-// What "within 0.1 mm" comes to in these proofs. It's apart from the code's, so that neither can be
-// changed alone.
-pub const forgiven = 103
-
 // The ray's ends are on opposite sides of the wall, and the wall is neither all to one side of the
 // ray nor all on it.
 pub spec fn is_in_the_way(line: Segment, ray: Segment) -> Bool {
@@ -54,7 +50,8 @@ pub spec fn meets(line: Segment, corner: Point) -> Bool {
   line.from == corner or line.to == corner or is_joint(line, corner)
 }
 
-// The corner is within 0.1 mm, on each axis, of the point that's `share / whole` of the way along.
+// The corner is within 0.103 mm, on each axis, of the point that's `share / whole` of the way
+// along.
 pub spec fn is_near(corner: Point, ray: Segment, share: Int, whole: Int) -> Bool {
   whole > 0
     and ((corner.x - ray.from.x) * whole - (ray.to.x - ray.from.x) * share).abs()

@@ -10,7 +10,7 @@ pub spec fn blend(from: Int, to: Int, share: Int, whole: Int) -> Int {
   from * whole + (to - from) * share
 }
 
-// The two points are within 0.1 mm on each axis. They may be beyond the ends.
+// The two points are within 0.103 mm on each axis. They may be beyond the ends.
 pub spec fn lines_are_close(line: Segment, ray: Segment, at: Meeting) -> Bool {
   gap_x = blend(line.from.x, line.to.x, at.on_wall, at.whole)
     - blend(ray.from.x, ray.to.x, at.on_ray, at.whole)
@@ -29,7 +29,7 @@ pub spec fn are_close(line: Segment, ray: Segment, at: Meeting) -> Bool {
 
 pub spec data Fraction { share: Int, whole: Int }
 
-// The point is within 0.1 mm, on each axis, of the line or of where it would go on.
+// The point is within 0.103 mm, on each axis, of the line or of where it would go on.
 pub spec fn is_on(point: Point, line: Segment) -> Bool {
   any at: Fraction { is_near(point, line, at.share, at.whole) }
 }
@@ -38,7 +38,7 @@ pub spec fn comes_close(line: Segment, ray: Segment) -> Bool {
   any at: Meeting { are_close(line, ray, at) }
 }
 
-// A wall is in a ray's way just when it comes within 0.1 mm of it, unless the ray starts on it,
+// A wall is in a ray's way just when it comes within 0.103 mm of it, unless the ray starts on it,
 // ends on it or runs along it.
 pub proof fn the_right_walls_are_in_the_way(line: Segment, ray: Segment) {
   spec is_free =
@@ -95,7 +95,7 @@ proof fn on_means_near(line: Segment, point: Point) {
   if line.extent() > 0 and line.side(point) == :on { nearest_is_near(line, point) }
 }
 
-// The point is within 0.1 mm, on each axis, of the segment itself.
+// The point is within 0.103 mm, on each axis, of the segment itself.
 pub spec fn is_within(point: Point, line: Segment) -> Bool {
   any at: Fraction {
     0 <= at.share <= at.whole and is_near(point, line, at.share, at.whole)

@@ -43,12 +43,12 @@ spec fn is_among(opening: Wall, line: Segment, gaps: [Stretch]) -> Bool {
   }
 }
 
-// It's the wall's own loss, unless all of the wall is within 0.2 mm of an opening that has less.
+// It's the wall's own loss, unless all of the wall is within 0.206 mm of an opening that has less.
 spec fn may_have_loss(wall: Wall, loss: Int, openings: [Wall]) -> Bool {
   loss == wall.loss or any opening in openings {
     loss == opening.loss < wall.loss
-      and opening.line.holds(wall.line.from, 206)
-      and opening.line.holds(wall.line.to, 206)
+      and opening.line.holds(wall.line.from, opening_reach)
+      and opening.line.holds(wall.line.to, opening_reach)
   }
 }
 
@@ -75,10 +75,12 @@ spec fn is_unopened(wall: Wall, openings: [Wall]) -> Bool {
   }
 }
 
-// The position is in an opening, or within 0.2 mm of one.
+// The position is in an opening, or within a rounding error of one.
 spec fn is_by_a_gap(at: Int, line: Segment, openings: [Wall]) -> Bool {
   any opening in openings {
-    align(opening.line, line) is some(found) and found.runs_along and found.near.has(at, 206)
+    align(opening.line, line) is some(found)
+      and found.runs_along
+      and found.near.has(at, position_error)
   }
 }
 

@@ -33,9 +33,9 @@ pub spec fn spans(cover: Segment, at: Int, line: Segment) -> Bool {
   line.position(cover.from) <= at <= line.position(cover.to)
 }
 
-// A position adds up both axes, so 0.103 mm on each comes to 206.
+// The same, give or take rounding.
 pub spec fn almost_spans(cover: Segment, at: Int, line: Segment) -> Bool {
-  line.position(cover.from) - 206 <= at <= line.position(cover.to) + 206
+  line.position(cover.from) - position_error <= at <= line.position(cover.to) + position_error
 }
 
 // The other segment runs along this position of the line, give or take rounding.

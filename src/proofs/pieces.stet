@@ -6,14 +6,14 @@ pub spec fn is_in_stretch(at: Meeting, line: Segment, start: Int, end: Int) -> B
   start * at.whole <= at.on_wall * line.extent() <= end * at.whole
 }
 
-// Some point of the stretch is within 0.1 mm of the ray, or of where it would go on.
+// Some point of the stretch is within 0.103 mm of the ray, or of where it would go on.
 pub spec fn reaches(line: Segment, start: Int, end: Int, ray: Segment) -> Bool {
   any at: Meeting {
     is_in_stretch(at, line, start, end) and lines_are_close(line, ray, at)
   }
 }
 
-// A piece is in a ray's way just when the whole wall would be, and the ray comes within 0.1 mm of
+// A piece is in a ray's way just when the whole wall would be, and the ray comes within 0.103 mm of
 // the piece itself, without running along it.
 pub proof fn the_right_pieces_are_in_the_way(
   line: Segment,

@@ -1,7 +1,7 @@
 // What a ray pays in a plan that has any number of walls and corners.
 part of walls
 
-// The wall comes within 0.1 mm of the ray's point that's `share / whole` of the way along.
+// The wall comes within 0.103 mm of the ray's point that's `share / whole` of the way along.
 pub spec fn passes(line: Segment, ray: Segment, share: Int, whole: Int) -> Bool {
   any at: Meeting {
     at.on_ray == share and at.whole == whole and are_close(line, ray, at)
@@ -82,8 +82,8 @@ pub proof fn a_corner_adds_one_crossing(
 // a stretch of the ray around it, with the greatest loss there.
 pub spec data Place { share: Int, whole: Int, span: crossings.Span }
 
-// At the span's start the ray is still over 0.1 mm short of the wall's line, and at its end it's
-// over 0.1 mm past it.
+// At the span's start the ray is still over 0.103 mm short of the wall's line, and at its end it's
+// over 0.103 mm past it.
 pub spec fn is_crossed_within(line: Segment, ray: Segment, span: crossings.Span) -> Bool {
   clearance = line.margin() * ray.extent()
   still_ahead(line, ray, span.start, ray.extent()) > clearance

@@ -22,7 +22,7 @@ pub spec fn meet_exactly(line: Meant, ray: Meant, at: Meeting) -> Bool {
 }
 
 // A wall that was meant to meet a ray still passes that same point of it, if its error and the
-// ray's add up to 0.1 mm at most. With four decimals, each is at most 0.05 mm.
+// ray's add up to 0.103 mm at most. With four decimals, each is at most 0.05 mm.
 pub proof fn rounding_is_forgiven(
   line: Segment,
   ray: Segment,
@@ -93,7 +93,7 @@ pub spec fn is_beside(point: Point, meant: Meant, scale: Int, at: Fraction) -> B
   gap_y = point.y * at.whole * scale - blend(meant.from_y, meant.to_y, at.share, at.whole)
   at.whole > 0
     and 0 <= at.share <= at.whole
-    and max(gap_x.abs(), gap_y.abs()) <= 100 * scale * at.whole
+    and max(gap_x.abs(), gap_y.abs()) <= plan_error * scale * at.whole
 }
 
 // A transmitter, a spot or an opening's end that's within 0.1 mm of a piece of a wall is still on
@@ -130,7 +130,7 @@ proof fn joint_moves_little(
 
   spec meant = blend(meant_from, meant_to, at.share, at.whole)
 
-  require (point * at.whole * scale - meant).abs() <= 100 * scale * at.whole
+  require (point * at.whole * scale - meant).abs() <= plan_error * scale * at.whole
 
   claim ((point - from) * at.whole - (to - from) * at.share).abs() <= forgiven * at.whole
 
