@@ -1,7 +1,34 @@
-// Draws small plans for the tests of choosing channels.
+// Draws small plans for tests. They go through the reader, which joins walls and cuts openings.
 import random
+import ./geometry { Segment }
 import ./plan_file
 import ./plans { Plan }
+import ./walls { Wall }
+
+// The walls of a plan that has these lines, and the least else that it needs.
+pub fn walls_of(lines: [Text]) -> List<Wall> {
+  start = "grid 0 0 0 0 1\nnoise 0\nloss-at-1m 0\nloss-per-decade 0\ntransmitter 0 0 0 1"
+  plan_file.parse("{start}\n{lines.join("\n")}").walls
+}
+
+pub data Sketch { walls: List<Wall>, openings: List<Wall> = [] }
+
+fn line_of(keyword: Str, line: Segment, loss: Int) -> Text {
+  numbers = [Int(line.from.x), line.from.y, line.to.x, line.to.y, loss]
+  "{keyword} {numbers.map(millionths => "{millionths}e-6").join(" ")}"
+}
+
+pub fn Sketch.lines(self) -> List<Text> {
+  @walls.map(wall => line_of("wall", wall.line, wall.loss))
+    + @openings.map(opening => line_of("opening", opening.line, opening.loss))
+}
+
+pub fn Sketch.read(self) -> List<Wall> { walls_of(@lines()) }
+
+pub fn Sketch.is_accepted(self) -> Bool {
+  _ = @read() catch _ { return false }
+  true
+}
 
 // Few places and powers make ties common.
 pub fn random_plan(edit rng: random.Rng, transmitters: Int) -> Plan {

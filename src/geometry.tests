@@ -1,6 +1,4 @@
-fn segment(x1: Coordinate, y1: Coordinate, x2: Coordinate, y2: Coordinate) -> Segment {
-  Segment { from: Point { x: x1, y: y1 }, to: Point { x: x2, y: y2 } }
-}
+import ./shapes { segment }
 
 test "a point is on a line up to 0.103 mm away, and no further" {
   east = segment(0, 0, 1_000_000, 0)

@@ -1,10 +1,12 @@
 import random
 import ./decibels { Loss }
 import ./geometry { Coordinate }
+import ./lattices { Lattice }
+import ./shapes { segment }
 import ./strokes { Stroke, random_stroke }
 
 fn wall(x1: Coordinate, y1: Coordinate, x2: Coordinate, y2: Coordinate, loss: Loss = 4) -> Wall {
-  Wall { line: Segment { from: Point { x: x1, y: y1 }, to: Point { x: x2, y: y2 } }, loss }
+  Wall { line: segment(x1, y1, x2, y2), loss }
 }
 
 test "pieces that meet or overlap in line are one wall" {
@@ -24,28 +26,23 @@ test "the longest walls don't overflow" {
   expect join(pieces) == [wall(-far, far, far, 2 - far)]
 }
 
-// The part of a stroke that's between two of its twelfths. The strokes' lattice has 0.3 mm steps,
-// so that many rays are just inside or outside the tolerance.
-fn Stroke.piece(self, start: Int, end: Int) -> Wall {
-  (width, height) = (25 * (@x2 - @x1), 25 * (@y2 - @y1))
-  (x, y) = (300 * @x1, 300 * @y1)
-  wall(x + start * width, y + start * height, x + end * width, y + end * height, 1 + @loss % 2)
-}
+// The strokes' points are 0.3 mm apart, so that many rays are just inside or outside the tolerance.
+const fine = Lattice { step: (25.0, 0.0) }
 
 test "joining changes no ray's loss, and gives the same walls however they're drawn" (seed: u64) {
   var rng = random.new(seed), whole = List<Wall>(), pieces = List<Wall>()
   for _ in 0..20 {
-    stroke = random_stroke(edit rng)
+    stroke = Stroke { ..random_stroke(edit rng), loss: rng.between(1, 2) }
     joint = rng.between(1, 11)
-    whole.push(stroke.piece(0, 12))
-    pieces.extend([stroke.piece(0, joint), stroke.piece(12, joint)])
+    whole.push(fine.wall(stroke.twelfths()))
+    pieces.extend([fine.wall(stroke.twelfths(0, joint)), fine.wall(stroke.twelfths(12, joint))])
   }
 
   rng.shuffle(edit pieces)
   joined = join(pieces)
   expect Set.of(joined) == Set.of(join(whole))
   for _ in 0..50 {
-    ray = random_stroke(edit rng).piece(-12, 24).line
+    ray = fine.line(random_stroke(edit rng).twelfths(-12, 24))
     expect walls.loss_along(ray, joined) == walls.loss_along(ray, whole)
   }
 }

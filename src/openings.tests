@@ -1,13 +1,10 @@
 // These read whole plans, since reading is what joins the walls and cuts the openings.
 import random
+import ./drawn_plans { Sketch, walls_of }
 import ./geometry { Point }
+import ./lattices { Lattice, turned }
 import ./plan_file
 import ./strokes { Stroke, bricks, model_loss, model_walls, place, random_openings, random_stroke }
-
-fn walls_of(lines: [Text]) -> List<Wall> {
-  start = "grid 0 0 0 0 1\nnoise 0\nloss-at-1m 0\nloss-per-decade 0\ntransmitter 0 0 0 1"
-  plan_file.parse("{start}\n{lines.join("\n")}").walls
-}
 
 // What the ray pays, in decibels, as it goes north from (x, -1) to (x, 1).
 fn loss_at(micrometers: Int, lines: [Text]) -> Int {
@@ -68,45 +65,30 @@ test "the longest wall and opening don't overflow" {
   expect loss_at(0, ["wall -1e6 -1e6 1e6 1e6 12", "opening 1e6 1e6 -999999 -999999 1"]) == 1
 }
 
-// A lattice whose points are twelve times as close as the strokes', so that walls have many.
-data Drawing { angle: F64, spacing: F64, decimals: Int }
-
-fn random_drawing(edit rng: random.Rng) -> Drawing {
-  Drawing {
-    angle: if rng.chance(0.3) { 0.0 } else { rng.float() * 7.0 },
-    spacing: F64(10).pow(2.0 * rng.float()) / 12.0,
-    decimals: [4, 6][rng.below(2)],
-  }
+fn random_lattice(edit rng: random.Rng) -> Lattice {
+  angle = if rng.chance(0.3) { 0.0 } else { rng.float() * 7.0 }
+  Lattice { ..turned(angle, F64(10).pow(2.0 * rng.float())), decimals: [4, 6][rng.below(2)] }
 }
 
-fn random_wall(edit rng: random.Rng) -> Stroke {
-  Stroke { x1, y1, x2, y2, loss } = random_stroke(edit rng)
-  Stroke { x1: 12 * x1, y1: 12 * y1, x2: 12 * x2, y2: 12 * y2, loss }
-}
+// It's counted in twelfths, so that it has many bricks.
+fn random_wall(edit rng: random.Rng) -> Stroke { random_stroke(edit rng).twelfths() }
 
-fn Drawing.point(self, x: Int, y: Int) -> Text {
-  (east, north) = (@spacing * @angle.cos(), @spacing * @angle.sin())
-  turned = [F64(x) * east - F64(y) * north, F64(x) * north + F64(y) * east]
-  turned.map(meters => meters.to_fixed(@decimals)).join(" ")
-}
-
-fn Drawing.line(self, keyword: Str, stroke: Stroke) -> Text {
-  "{keyword} {@point(stroke.x1, stroke.y1)} {@point(stroke.x2, stroke.y2)} {stroke.loss}"
-}
-
-// Half of the walls are drawn as two pieces.
-fn Drawing.walls(self, edit rng: random.Rng, strokes: [Stroke]) -> List<Text> {
-  var lines = List<Text>()
+// Half of the walls are drawn in two.
+fn draw(edit rng: random.Rng, lattice: Lattice, strokes: [Stroke], openings: [Stroke]) -> Sketch {
+  var drawn = List<Stroke>()
   for stroke in strokes {
     if rng.chance(0.5) and rng.choice(bricks(stroke)) is some(brick) {
-      lines.push(@line("wall", Stroke { ..stroke, x2: brick.x1, y2: brick.y1 }))
-      lines.push(@line("wall", Stroke { ..stroke, x1: brick.x1, y1: brick.y1 }))
+      drawn.push(Stroke { ..stroke, x2: brick.x1, y2: brick.y1 })
+      drawn.push(Stroke { ..stroke, x1: brick.x1, y1: brick.y1 })
     } else {
-      lines.push(@line("wall", stroke))
+      drawn.push(stroke)
     }
   }
 
-  lines
+  Sketch {
+    walls: drawn.map(stroke => lattice.wall(stroke)),
+    openings: openings.map(stroke => lattice.wall(stroke)),
+  }
 }
 
 fn passes_an_end(ray: Stroke, opening: Stroke) -> Bool {
@@ -116,13 +98,13 @@ fn passes_an_end(ray: Stroke, opening: Stroke) -> Bool {
 
 test "rays pay as in the model, however the plan is turned, rounded, cut and ordered" (seed: u64) {
   var rng = random.new(seed)
-  drawing = random_drawing(edit rng)
+  lattice = random_lattice(edit rng)
   var strokes = List.filled_by(8, _ => random_wall(edit rng))
   copies = random_openings(edit rng, strokes, 3)
   strokes.extend(copies)
   openings = random_openings(edit rng, strokes, 8)
 
-  var lines = drawing.walls(edit rng, strokes) + openings.map(one => drawing.line("opening", one))
+  var lines = draw(edit rng, lattice, strokes, openings).lines()
   rng.shuffle(edit lines)
   opened = walls_of(lines)
   expected = model_walls(strokes, openings)
@@ -133,18 +115,18 @@ test "rays pay as in the model, however the plan is turned, rounded, cut and ord
     decimals = if openings.any(opening => passes_an_end(ray, opening)) {
       6
     } else {
-      drawing.decimals
+      lattice.decimals
     }
 
-    line = walls_of([Drawing { ..drawing, decimals }.line("wall", ray)])[0].line
-    expect walls.loss_along(line, opened) == model_loss(ray, expected) * 1_000_000
+    line = Lattice { ..lattice, decimals }.line(ray)
+    expect walls.loss_along(line, opened) == model_loss(ray, expected)
   }
 }
 
 test "an opening is accepted just when walls of one loss have all of its bricks" (seed: u64) {
   var rng = random.new(seed)
   for _ in 0..20 {
-    drawing = random_drawing(edit rng)
+    lattice = random_lattice(edit rng)
     whole = random_wall(edit rng)
     opening = random_openings(edit rng, [whole], 1).pop() else continue
     strokes = random_openings(edit rng, [whole], 5).map(run => Stroke { ..run, loss: run.loss % 2 })
@@ -153,7 +135,7 @@ test "an opening is accepted just when walls of one loss have all of its bricks"
       bricks(opening).all(brick => built.any(other => place(other) == place(brick)))
     })
 
-    lines = drawing.walls(edit rng, strokes) + [drawing.line("opening", opening)]
+    lines = draw(edit rng, lattice, strokes, [opening]).lines()
     if is_along {
       _ = walls_of(lines)
     } else {

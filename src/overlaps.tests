@@ -1,8 +1,5 @@
 import ./geometry { Coordinate }
-
-fn segment(x1: Coordinate, y1: Coordinate, x2: Coordinate, y2: Coordinate) -> Segment {
-  Segment { from: Point { x: x1, y: y1 }, to: Point { x: x2, y: y2 } }
-}
+import ./shapes { segment }
 
 fn east(from: Coordinate, to: Coordinate) -> Segment { segment(from, 0, to, 0) }
 

@@ -176,7 +176,8 @@ test "an opening isn't blamed for a mistake in its wall's line" {
     == "line 7: expected 'wall X1 Y1 X2 Y2 DB'"
 }
 
-test "nothing but the walls and the threshold may be left out" {
+test "nothing but the walls, the openings and the threshold may be left out" {
+  expect mistake_in(smallest) == "no mistake"
   word = each("grid", "noise", "loss-at-1m", "loss-per-decade", "transmitter")
   expect mistake_in(smallest.replace(word, "#")).starts_with("the plan needs a line '{word} ")
 }

@@ -1,28 +1,10 @@
 // The rules that must hold however an opening is rounded. These plans crowd their walls, openings
 // and rays into a fraction of a millimeter around one line, so that many are at a tolerance's edge.
 import random
+import ./drawn_plans { Sketch }
 import ./geometry { Point, Segment }
-import ./plan_file
+import ./lattices { off_by }
 import ./walls { Wall, loss_along }
-
-fn line_of(keyword: Str, wall: Wall) -> Text {
-  Segment { from, to } = wall.line
-  numbers = [Int(from.x), from.y, to.x, to.y, wall.loss]
-  "{keyword} {numbers.map(millionths => "{millionths}e-6").join(" ")}"
-}
-
-data Sketch { walls: List<Wall>, openings: List<Wall> = [] }
-
-fn Sketch.read(self) -> List<Wall> {
-  start = "grid 0 0 0 0 1\nnoise 0\nloss-at-1m 0\nloss-per-decade 0\ntransmitter 0 0 0 1"
-  lines = @walls.map(wall => line_of("wall", wall)) + @openings.map(one => line_of("opening", one))
-  plan_file.parse("{start}\n{lines.join("\n")}").walls
-}
-
-fn Sketch.is_accepted(self) -> Bool {
-  _ = @read() catch _ { return false }
-  true
-}
 
 fn wall_between(from: Point, to: Point, loss: Int) -> Wall {
   Wall { line: Segment { from, to }, loss }
@@ -180,8 +162,7 @@ fn random_row(edit rng: random.Rng) -> Row {
 
 // Each coordinate is as far out as it may be, or else somewhere in between.
 fn misplaced(edit rng: random.Rng, point: Point, most: Int) -> Point {
-  if rng.chance(0.5) { return nudged(edit rng, point, most) }
-  Point { x: point.x + [-most, most][rng.below(2)], y: point.y + [-most, most][rng.below(2)] }
+  if rng.chance(0.5) { nudged(edit rng, point, most) } else { off_by(edit rng, point, most) }
 }
 
 // It goes through the point, squarely across the row.

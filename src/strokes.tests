@@ -15,6 +15,18 @@ pub fn random_stroke(edit rng: random.Rng) -> Stroke {
   }
 }
 
+// The stroke from one of its twelfths to another, on a lattice that's twelve times as fine.
+pub fn Stroke.twelfths(self, start: Int = 0, end: Int = 12) -> Stroke {
+  (width, height) = (@x2 - @x1, @y2 - @y1)
+  Stroke {
+    x1: 12 * @x1 + start * width,
+    y1: 12 * @y1 + start * height,
+    x2: 12 * @x1 + end * width,
+    y2: 12 * @y1 + end * height,
+    loss: @loss,
+  }
+}
+
 // The textbook way, with exact fractions and no tolerance: find how far along the ray each wall
 // meets it, and pay the greatest loss at each of those points.
 pub fn model_loss(ray: Stroke, strokes: [Stroke]) -> Int {
