@@ -2,6 +2,7 @@
 # Checks that choosing among three channels for 40 transmitters, 40,000 spots and 1,250 walls takes
 # under a minute. Run it with the built program's full path in PROGRAM.
 set -e
+. "$(dirname "$0")/../test/rooms.sh"
 folder=$(mktemp -d)
 trap 'rm -r "$folder"' EXIT
 cd "$folder"
@@ -9,19 +10,14 @@ cd "$folder"
 # office FREE
 # The first FREE transmitters are all on channel 1, and the rest are fixed.
 office() {
-  awk -v free="$1" 'BEGIN {
-    print "grid 0 0 99.5 99.5 0.5\nnoise -95\nloss-at-1m 40\nloss-per-decade 30\nusable 15"
-    for (t = 0; t < 40; t++) {
-      channel = t < free ? 1 : (1 + t % 3 * 5) " fixed"
-      print "transmitter", t * 28 % 100 + 1, t * 10 % 98 + 1, 20, channel
+  printf 'grid 0 0 99.5 99.5 0.5\nusable 15\n'
+  rooms '
+    function transmitter(x, y, t) {
+      print "transmitter", x + 1, y + 1, 20, t < free ? 1 : (1 + t % 3 * 5) " fixed"
     }
-    for (room = 0; room < 625; room++) {
-      x = room % 25 * 4
-      y = int(room / 25) * 4
-      print "wall", x, y, x + 4, y, 1 + room % 3
-      print "wall", x, y, x, y + 4, 1 + room % 4
-    }
-  }'
+    function wall(x, y, dx, dy, room) {
+      print "wall", x, y, x + 4 * dx, y + 4 * dy, 1 + room % (dx ? 3 : 4)
+    }' -v free="$1"
 }
 
 usable_spots() { "$PROGRAM" --report "$1" | awk -F, '$1 == "all" && $4 == 40000 { print $5 }'; }

@@ -2,14 +2,16 @@
 # Maps a turned hectare of 625 rooms, with a door or a window in each of its 1,250 walls, and then
 # again with each of those cut out by hand. With four decimals, the openings are off their walls.
 set -e
+. "$(dirname "$0")/rooms.sh"
 
 # floor_plan DECIMALS BY_HAND
 floor_plan() {
-  awk -v decimals="$1" -v by_hand="$2" '
-    function at(x, y) {
-      return sprintf("%." decimals "f %." decimals "f", (12 * x - 5 * y) / 13, (5 * x + 12 * y) / 13)
-    }
-    function wall(x, y, dx, dy, loss, opening_loss,   start, end) {
+  echo 'grid -40 0 100 140 2'
+  rooms '
+    function transmitter(x, y, t) { print "transmitter", at(x, y), 20, t % 3 }
+    function wall(x, y, dx, dy, room,   loss, opening_loss, start, end) {
+      loss = dx ? 3 + room % 4 : 2 + room % 7
+      opening_loss = dx ? room % 9 : room % 5
       start = at(x + dx, y + dy)
       end = at(x + 2 * dx, y + 2 * dy)
       if (by_hand) {
@@ -20,15 +22,7 @@ floor_plan() {
         print "opening", end, start, opening_loss
         print "wall", at(x, y), at(x + 4 * dx, y + 4 * dy), loss
       }
-    }
-    BEGIN {
-      print "grid -40 0 100 140 2\nnoise -95\nloss-at-1m 40\nloss-per-decade 30"
-      for (t = 0; t < 40; t++) print "transmitter", at(t * 28 % 100, t * 10 % 98), 20, t % 3
-      for (room = 0; room < 625; room++) {
-        wall(room % 25 * 4, int(room / 25) * 4, 1, 0, 3 + room % 4, room % 9)
-        wall(room % 25 * 4, int(room / 25) * 4, 0, 1, 2 + room % 7, room % 5)
-      }
-    }'
+    }' -v run=12 -v rise=5 -v decimals="$1" -v by_hand="$2"
 }
 
 for decimals in 4 6; do
