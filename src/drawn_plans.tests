@@ -1,6 +1,7 @@
 // Draws small plans for tests. They go through the reader, which joins walls and cuts openings.
 import random
 import ./geometry { Segment }
+import ./openings { Opening }
 import ./plan_file
 import ./plans { Plan }
 import ./walls { Wall }
@@ -11,7 +12,7 @@ pub fn walls_of(lines: [Text]) -> List<Wall> {
   plan_file.parse("{start}\n{lines.join("\n")}").walls
 }
 
-pub data Sketch { walls: List<Wall>, openings: List<Wall> = [] }
+pub data Sketch { walls: List<Wall>, openings: List<Opening> = [] }
 
 fn line_of(keyword: Str, line: Segment, loss: Int) -> Text {
   numbers = [Int(line.from.x), line.from.y, line.to.x, line.to.y, loss]

@@ -9,6 +9,7 @@
 //   measures along the wall, which mustn't move. It uses `foot`, to put the opening squarely on the
 //   wall, and twice the tolerance, to reach every copy of that wall.
 import ./alignments { align }
+import ./decibels { Loss }
 import ./geometry { Segment }
 import ./overlaps { has_length, is_held, overlap }
 import ./proofs/distances { opening_reach, position_error }
@@ -16,6 +17,9 @@ import ./stretches { Stretch }
 import ./walls { Wall }
 
 part proofs/openings
+
+// An opening as the plan writes it, which may be a little off its wall.
+pub data Opening { line: Segment, loss: Loss }
 
 // Whether the whole line is on one wall. That may be drawn in pieces, which have the same loss.
 pub fn is_along_a_wall(line: Segment, walls: [Wall]) -> Bool {
@@ -41,7 +45,7 @@ pub fn is_along_a_wall(line: Segment, walls: [Wall]) -> Bool {
 
 // What's left of the wall, and its openings. Openings that overlap are all drawn, and a ray pays
 // once for them, as for a wall that's drawn twice.
-fn pieces_of(wall: Wall, openings: [Wall]) -> List<Wall> {
+fn pieces_of(wall: Wall, openings: [Opening]) -> List<Wall> {
   claim never panics
   claim terminates
   claim every piece in result { is_piece_of(piece, wall, openings) }
@@ -94,7 +98,7 @@ fn what_is_left(wall: Wall, gaps: [Stretch]) -> List<Wall> {
   left.map(stretch => Wall { ..wall, stretch })
 }
 
-pub fn cut_into(walls: [Wall], openings: [Wall]) -> List<Wall> {
+pub fn cut_into(walls: [Wall], openings: [Opening]) -> List<Wall> {
   // All that's drawn is exactly on some wall, and is either an opening or a part that none
   // replaces.
   claim every piece in result {

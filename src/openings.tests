@@ -87,7 +87,7 @@ fn draw(edit rng: random.Rng, lattice: Lattice, strokes: [Stroke], openings: [St
 
   Sketch {
     walls: drawn.map(stroke => lattice.wall(stroke)),
-    openings: openings.map(stroke => lattice.wall(stroke)),
+    openings: openings.map(stroke => Opening { line: lattice.line(stroke), loss: stroke.loss }),
   }
 }
 

@@ -2,7 +2,7 @@
 import ./decibels { Level, Loss }
 import ./geometry { Coordinate, Point, Segment }
 import ./joints
-import ./openings
+import ./openings { Opening }
 import ./plans { Axis, Grid, Plan, Step, Transmitter }
 import ./radio { Channel, PathLoss }
 import ./walls { Wall, max_walls }
@@ -71,8 +71,8 @@ fn read_channel(word: Str) -> Channel {
 
 fn read_point(x: Str, y: Str) -> Point { Point { x: read_coordinate(x), y: read_coordinate(y) } }
 
-fn read_wall(x1: Str, y1: Str, x2: Str, y2: Str, loss: Str) -> Wall {
-  Wall { line: Segment { from: read_point(x1, y1), to: read_point(x2, y2) }, loss: read_loss(loss) }
+fn read_segment(x1: Str, y1: Str, x2: Str, y2: Str) -> Segment {
+  Segment { from: read_point(x1, y1), to: read_point(x2, y2) }
 }
 
 fn grid_between(a: Point, b: Point, step: Step) -> Grid {
@@ -83,7 +83,7 @@ fn grid_between(a: Point, b: Point, step: Step) -> Grid {
 }
 
 // Its wall may come on a later line, so it can't be checked until they've all been read.
-data Opening { drawn: Wall, line_number: Int }
+data OpeningLine { opening: Opening, line_number: Int }
 
 // What the lines so far have said.
 type Draft {
@@ -94,7 +94,7 @@ type Draft {
   per_decade: Loss? = none,
   transmitters: List<Transmitter> = [],
   walls: List<Wall> = [],
-  openings: List<Opening> = [],
+  openings: List<OpeningLine> = [],
 }
 
 fn set_once<T>(edit setting: T?, take value: T, keyword: Keyword) {
@@ -123,14 +123,16 @@ fn Draft.add(edit self, keyword: Keyword, operands: [Str], line_number: Int) {
         is_fixed: operands.size == 5,
       })
     }
-    (:wall, [x1, y1, x2, y2, loss]) => @walls.push(read_wall(x1, y1, x2, y2, loss))
+    (:wall, [x1, y1, x2, y2, loss]) => {
+      @walls.push(Wall { line: read_segment(x1, y1, x2, y2), loss: read_loss(loss) })
+    }
     (:opening, [x1, y1, x2, y2, loss]) => {
-      drawn = read_wall(x1, y1, x2, y2, loss)
-      if drawn.line.from.is_close_to(drawn.line.to) {
+      opening = Opening { line: read_segment(x1, y1, x2, y2), loss: read_loss(loss) }
+      if opening.line.from.is_close_to(opening.line.to) {
         fail Mistake { message: "the opening has no length" }
       }
 
-      @openings.push(Opening { drawn, line_number })
+      @openings.push(OpeningLine { opening, line_number })
     }
     else => fail Mistake { message: "expected '{keyword.word} {keyword.operands}'" }
   }
@@ -151,26 +153,26 @@ fn missing(keyword: Keyword) -> Mistake {
   Mistake { message: "the plan needs a line '{keyword.word} {keyword.operands}'" }
 }
 
-fn with_openings(take drawn: List<Wall>, listed: [Opening]) -> List<Wall> {
+fn with_openings(take drawn: List<Wall>, listed: [OpeningLine]) -> List<Wall> {
   claim if listed.is_empty() { succeeds and result == drawn }
   claim if not listed.is_empty() {
     whole = joints.join(drawn)
-    succeeds == listed.all(opening => openings.is_along_a_wall(opening.drawn.line, whole))
+    succeeds == listed.all(one => openings.is_along_a_wall(one.opening.line, whole))
       and if succeeds {
-        result == openings.cut_into(whole, listed.map(opening => opening.drawn))
+        result == openings.cut_into(whole, listed.map(one => one.opening))
       }
   }
 
   if listed.is_empty() { return drawn }
 
   walls = joints.join(drawn)
-  for opening in listed {
-    if not openings.is_along_a_wall(opening.drawn.line, walls) {
-      fail mistake_on(opening.line_number, "the opening doesn't lie along a wall")
+  for one in listed {
+    if not openings.is_along_a_wall(one.opening.line, walls) {
+      fail mistake_on(one.line_number, "the opening doesn't lie along a wall")
     }
   }
 
-  openings.cut_into(walls, listed.map(opening => opening.drawn))
+  openings.cut_into(walls, listed.map(one => one.opening))
 }
 
 type WallCount = Int where 0 <= it <= max_walls

@@ -4,10 +4,15 @@ import random
 import ./drawn_plans { Sketch }
 import ./geometry { Point, Segment }
 import ./lattices { off_by }
+import ./openings { Opening }
 import ./walls { Wall, loss_along }
 
 fn wall_between(from: Point, to: Point, loss: Int) -> Wall {
   Wall { line: Segment { from, to }, loss }
+}
+
+fn opening_between(ends: [Point], loss: Int) -> Opening {
+  Opening { line: Segment { from: ends[0], to: ends[1] }, loss }
 }
 
 const origin = Point { x: 0, y: 0 }
@@ -45,7 +50,7 @@ fn random_tangle(edit rng: random.Rng) -> Tangle {
   for _ in 0..12 {
     first = rng.below(30)
     ends = [first, first + rng.between(-12, 12)].map(steps => nudged(edit rng, main.at(steps), 100))
-    sketch.openings.push(wall_between(ends[0], ends[1], rng.below(20)))
+    sketch.openings.push(opening_between(ends, rng.below(20)))
     if not sketch.is_accepted() { _ = sketch.openings.pop() }
   }
 
@@ -53,8 +58,9 @@ fn random_tangle(edit rng: random.Rng) -> Tangle {
 }
 
 fn near_an_end(edit rng: random.Rng, sketch: Sketch) -> Point {
-  one = rng.choice(sketch.walls + sketch.openings) else panic("there's a wall")
-  nudged(edit rng, if rng.chance(0.5) { one.line.from } else { one.line.to }, 250)
+  lines = sketch.walls.map(wall => wall.line) + sketch.openings.map(opening => opening.line)
+  line = rng.choice(lines) else panic("there's a wall")
+  nudged(edit rng, if rng.chance(0.5) { line.from } else { line.to }, 250)
 }
 
 // It starts at or passes the end of a wall or an opening, and often almost runs along them.
@@ -141,10 +147,7 @@ test "an opening that's beside its wall counts as one cut by hand exactly on it"
   square = Point { x: -row.step.y, y: row.step.x }
   ends = [b, c].map(start => Row { start, step: square }.at(rng.between(-20, 20)))
   loss = rng.below(20)
-  sketch = Sketch {
-    walls: [wall_between(a, d, 12)],
-    openings: [wall_between(ends[0], ends[1], loss)],
-  }
+  sketch = Sketch { walls: [wall_between(a, d, 12)], openings: [opening_between(ends, loss)] }
 
   by_hand = [wall_between(a, b, 12), wall_between(b, c, loss), wall_between(c, d, 12)]
   opened = sketch.read()
@@ -182,7 +185,7 @@ test "a ray through an opening pays for no wall that's within 0.2 mm of it" (see
   }
 
   ends = [10, 20].map(steps => misplaced(edit rng, row.at(steps), 100))
-  door = wall_between(ends[0], ends[1], rng.below(20))
+  door = opening_between(ends, rng.below(20))
   opened = Sketch { walls, openings: [door] }.read()
   for steps in 11..20 {
     expect loss_along(row.ray_through(nudged(edit rng, row.at(steps), 30_000)), opened) == door.loss
@@ -216,7 +219,7 @@ test "what's within 0.1 mm of a wall stays on it, with six-decimal joints" (seed
   first = rng.below(29)
   last = rng.between(first + 2, 30)
   ends = [first, last].map(steps => misplaced(edit rng, row.at(steps), 100))
-  opened = Sketch { walls: pieces, openings: [wall_between(ends[0], ends[1], 2)] }.read()
+  opened = Sketch { walls: pieces, openings: [opening_between(ends, 2)] }.read()
   for steps in 0..=30 {
     if steps == first or steps == last { continue }
     expected = if first < steps < last { 2 } else { 12 }

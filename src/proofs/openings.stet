@@ -12,21 +12,21 @@ spec fn avoids(piece: Wall, gap: Stretch) -> Bool {
   piece.stretch is some(own) and own.end <= piece.line.extent() and stretches.are_apart(own, gap)
 }
 
-spec fn is_opened(stretch: Stretch, line: Segment, openings: [Wall]) -> Bool {
+spec fn is_opened(stretch: Stretch, line: Segment, openings: [Opening]) -> Bool {
   line.extent() > 0 and stretch.end <= line.extent() and any opening in openings {
     align(opening.line, line) is some(found) and found.runs_along and found.near == stretch
   }
 }
 
 // The piece is an opening that's been moved onto the line.
-spec fn is_drawn(piece: Wall, line: Segment, openings: [Wall]) -> Bool {
+spec fn is_drawn(piece: Wall, line: Segment, openings: [Opening]) -> Bool {
   piece.line == line and piece.stretch is some(own) and any opening in openings {
     piece.loss == opening.loss and alignments.is_by(own, opening.line, line)
   }
 }
 
 // If the opening is along the line, the pieces have the whole of it, with its own loss.
-spec fn is_drawn_in(opening: Wall, line: Segment, pieces: [Wall]) -> Bool {
+spec fn is_drawn_in(opening: Opening, line: Segment, pieces: [Wall]) -> Bool {
   if alignments.is_along(opening.line, line) {
     any piece in pieces {
       piece.line == line
@@ -37,14 +37,14 @@ spec fn is_drawn_in(opening: Wall, line: Segment, pieces: [Wall]) -> Bool {
   }
 }
 
-spec fn is_among(opening: Wall, line: Segment, gaps: [Stretch]) -> Bool {
+spec fn is_among(opening: Opening, line: Segment, gaps: [Stretch]) -> Bool {
   if alignments.is_along(opening.line, line) {
     any gap in gaps { alignments.is_footprint(gap, opening.line, line) }
   }
 }
 
 // It's the wall's own loss, unless all of the wall is within 0.206 mm of an opening that has less.
-spec fn may_have_loss(wall: Wall, loss: Int, openings: [Wall]) -> Bool {
+spec fn may_have_loss(wall: Wall, loss: Int, openings: [Opening]) -> Bool {
   loss == wall.loss or any opening in openings {
     loss == opening.loss < wall.loss
       and opening.line.holds(wall.line.from, opening_reach)
@@ -53,7 +53,7 @@ spec fn may_have_loss(wall: Wall, loss: Int, openings: [Wall]) -> Bool {
 }
 
 // The piece is a part of the wall that doesn't reach into any opening that's along it.
-spec fn is_left_of(piece: Wall, wall: Wall, openings: [Wall]) -> Bool {
+spec fn is_left_of(piece: Wall, wall: Wall, openings: [Opening]) -> Bool {
   piece.line == wall.line
     and may_have_loss(wall, piece.loss, openings)
     and every opening in openings {
@@ -65,18 +65,18 @@ spec fn is_left_of(piece: Wall, wall: Wall, openings: [Wall]) -> Bool {
     }
 }
 
-spec fn is_piece_of(piece: Wall, wall: Wall, openings: [Wall]) -> Bool {
+spec fn is_piece_of(piece: Wall, wall: Wall, openings: [Opening]) -> Bool {
   is_left_of(piece, wall, openings) or is_drawn(piece, wall.line, openings)
 }
 
-spec fn is_unopened(wall: Wall, openings: [Wall]) -> Bool {
+spec fn is_unopened(wall: Wall, openings: [Opening]) -> Bool {
   every opening in openings {
     align(opening.line, wall.line) is none and not alignments.surrounds(opening.line, wall.line)
   }
 }
 
 // The position is in an opening, or within a rounding error of one.
-spec fn is_by_a_gap(at: Int, line: Segment, openings: [Wall]) -> Bool {
+spec fn is_by_a_gap(at: Int, line: Segment, openings: [Opening]) -> Bool {
   any opening in openings {
     align(opening.line, line) is some(found)
       and found.runs_along
@@ -84,7 +84,7 @@ spec fn is_by_a_gap(at: Int, line: Segment, openings: [Wall]) -> Bool {
   }
 }
 
-spec fn is_cut(wall: Wall, pieces: [Wall], openings: [Wall]) -> Bool {
+spec fn is_cut(wall: Wall, pieces: [Wall], openings: [Opening]) -> Bool {
   (if is_unopened(wall, openings) { pieces.has(wall) })
     and (every opening in openings { is_drawn_in(opening, wall.line, pieces) })
     and every at in 0..=wall.line.extent() {
@@ -98,7 +98,7 @@ spec fn is_cut(wall: Wall, pieces: [Wall], openings: [Wall]) -> Bool {
 pub proof fn more_walls_never_open_more(
   fewer: [Wall],
   more: [Wall],
-  openings: [Wall],
+  openings: [Opening],
   ray: Segment,
 ) {
   require every wall in fewer { more.has(wall) }
@@ -117,7 +117,7 @@ pub proof fn more_walls_never_open_more(
 }
 
 // A wall that the transmitter or the spot is on stays free, however its openings are rounded.
-pub proof fn openings_put_no_wall_in_the_way(whole: [Wall], openings: [Wall], ray: Segment) {
+pub proof fn openings_put_no_wall_in_the_way(whole: [Wall], openings: [Opening], ray: Segment) {
   require every wall in whole { not walls.is_in_the_way(wall.line, ray) }
   claim if cut_into(whole, openings) returns pieces {
     every piece in pieces { not walls.blocks(piece, ray) }
