@@ -10,7 +10,7 @@ pub const max_coordinate = 1_000_000_000_000
 
 // How far a point may be from a line that it was meant to be on, on each axis. 0.1 mm covers the
 // rounding of both. The rest is for a six-decimal joint, which moves the line by up to a
-// micrometer, and by more past the ends of a piece.
+// micrometer, and by more past the ends of a section.
 pub const tolerance = 103
 
 pub type Coordinate = Int where -max_coordinate <= it <= max_coordinate

@@ -25,22 +25,22 @@ fn forward(line: Segment) -> Segment {
 // Makes one wall of any that have the same loss, and meet or overlap exactly in line. A wall with
 // no length blocks nothing, and is left out.
 pub fn join(walls: [Wall]) -> List<Wall> {
-  pieces = walls.map(wall => Wall { ..wall, line: forward(wall.line) })
+  sections = walls.map(wall => Wall { ..wall, line: forward(wall.line) })
   var joined = List<Wall>()
-  for (course, _), group in pieces.group_by(piece => (course_of(piece.line), piece.loss)) {
+  for (course, _), group in sections.group_by(section => (course_of(section.line), section.loss)) {
     if course is not none { joined.append(join_in_line(group)) }
   }
 
   joined
 }
 
-fn join_in_line(pieces: [Wall]) -> List<Wall> {
+fn join_in_line(sections: [Wall]) -> List<Wall> {
   var joined = List<Wall>()
-  for piece in pieces.sorted_by(piece => order(piece.line.from)) {
-    if edit joined.last() is some(last) and order(piece.line.from) <= order(last.line.to) {
-      if order(piece.line.to) > order(last.line.to) { last.line.to = piece.line.to }
+  for section in sections.sorted_by(section => order(section.line.from)) {
+    if edit joined.last() is some(last) and order(section.line.from) <= order(last.line.to) {
+      if order(section.line.to) > order(last.line.to) { last.line.to = section.line.to }
     } else {
-      joined.push(piece)
+      joined.push(section)
     }
   }
 

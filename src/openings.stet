@@ -21,7 +21,7 @@ part proofs/openings
 // An opening as the plan writes it, which may be a little off its wall.
 pub data Opening { line: Segment, loss: Loss }
 
-// Whether the whole line is on one wall. That may be drawn in pieces, which have the same loss.
+// Whether the whole line is on one wall. That may be drawn in sections, which have the same loss.
 pub fn is_along_a_wall(line: Segment, walls: [Wall]) -> Bool {
   claim if has_length(line) and any wall in walls { is_held(line, wall.line) } { result }
 

@@ -40,7 +40,7 @@ test "a wall that crosses an opening at a very shallow angle isn't opened" {
     == 7
 }
 
-test "a tiny piece of wall is opened, however rounding has turned it" {
+test "a tiny section of wall is opened, however rounding has turned it" {
   joint = each("3.00005 0.000001", "3.002 0.0001", "3.0001 0.0001")
   lines: List<Text> = [
     "wall 0 0 3 0 12",

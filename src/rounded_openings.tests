@@ -124,15 +124,15 @@ test "adding a wall never lowers a ray's loss, even if it makes another longer" 
 }
 
 test "reordering walls, or redrawing them at exact joints, changes no ray's loss" (seed: u64) {
-  var rng = random.new(seed), pieces = List<Wall>()
+  var rng = random.new(seed), sections = List<Wall>()
   Tangle { sketch, rows } = random_tangle(edit rng)
   for at, (row, steps) in rows {
     joint = row.at(rng.between(1, steps - 1))
-    pieces.extend([0, steps].map(end => wall_between(row.at(end), joint, sketch.walls[at].loss)))
+    sections.extend([0, steps].map(end => wall_between(row.at(end), joint, sketch.walls[at].loss)))
   }
 
-  rng.shuffle(edit pieces)
-  (whole, redrawn) = (sketch.read(), Sketch { ..sketch, walls: pieces }.read())
+  rng.shuffle(edit sections)
+  (whole, redrawn) = (sketch.read(), Sketch { ..sketch, walls: sections }.read())
   for _ in 0..300 {
     ray = random_ray(edit rng, sketch)
     expect loss_along(ray, redrawn) == loss_along(ray, whole)
@@ -206,20 +206,20 @@ fn Row.redrawn(self, edit rng: random.Rng, steps: Int) -> List<Wall> {
 test "what's within 0.1 mm of a wall stays on it, with six-decimal joints" (seed: u64) {
   var rng = random.new(seed)
   row = random_row(edit rng)
-  pieces = row.redrawn(edit rng, 30)
+  sections = row.redrawn(edit rng, 30)
   for steps in 0..=30 {
     from = misplaced(edit rng, row.at(steps), 100)
     across = row.ray_through(nudged(edit rng, row.at(rng.below(30)), 100_000))
     for to in [across.from, across.to] {
-      expect loss_along(Segment { from, to }, pieces) == 0
-      expect loss_along(Segment { from: to, to: from }, pieces) == 0
+      expect loss_along(Segment { from, to }, sections) == 0
+      expect loss_along(Segment { from: to, to: from }, sections) == 0
     }
   }
 
   first = rng.below(29)
   last = rng.between(first + 2, 30)
   ends = [first, last].map(steps => misplaced(edit rng, row.at(steps), 100))
-  opened = Sketch { walls: pieces, openings: [opening_between(ends, 2)] }.read()
+  opened = Sketch { walls: sections, openings: [opening_between(ends, 2)] }.read()
   for steps in 0..=30 {
     if steps == first or steps == last { continue }
     expected = if first < steps < last { 2 } else { 12 }

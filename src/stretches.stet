@@ -1,4 +1,4 @@
-// Parts of a segment, given by their positions along it. A slanted line passes through few points
+// Parts of a wall, given by their positions along it. A slanted line passes through few points
 // that have whole coordinates, so a part that had ends of its own would be bent off it.
 import ./geometry { Position }
 

@@ -1,7 +1,7 @@
 // The loss that walls add to a ray.
 //
-// A wall that's in the way covers the stretch of the ray that's within the tolerance of its line.
-// Walls that meet at a corner on the ray all cover that corner, and a piece of a wall covers just
+// A wall that's in the way covers the span of the ray that's within the tolerance of its line.
+// Walls that meet at a corner on the ray all cover that corner, and a section of a wall covers just
 // what the whole would, so neither corners nor joints need to be looked for.
 import ./crossings { Touch }
 import ./decibels { Loss }

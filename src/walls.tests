@@ -45,7 +45,7 @@ test "a ray along a wall pays only for the walls that meet it" {
   expect loss_along(east, [along, wall(3, 0, 3, 1, 3), wall(6, 0, 6, -1, 4)]) == 7
 }
 
-test "a ray along a slanted wall doesn't pay for a short piece with a rounded joint" {
+test "a ray along a slanted wall doesn't pay for a short section with a rounded joint" {
   ray = in_meters(0, 0, 60, 20)
   (x, y) = each((30.01, 10.003333), (31.0, 10.3333), (30.000001, 10.0))
   expect loss_along(ray, [wall(30, 10, 45, 15, 5)]) == 0
@@ -54,12 +54,12 @@ test "a ray along a slanted wall doesn't pay for a short piece with a rounded jo
 
 test "a shallow crossing pays once, even with joints beside the ray" {
   expect loss_along(east, [wall(0, -0.001, 10, 0.001, 5)]) == 5
-  pieces = [
+  sections = [
     wall(0, -0.001, 4.75, -0.00005, 5),
     wall(4.75, -0.00005, 5.25, 0.00005, 5),
     wall(5.25, 0.00005, 10, 0.001, 5),
   ]
-  expect loss_along(east, pieces) == 5
+  expect loss_along(east, sections) == 5
 }
 
 test "a wall that's almost along a ray doesn't hide the walls that cross it" {

@@ -141,16 +141,16 @@ proof fn touches_its_corner(wall: Wall, corner: Point, ray: Segment, share: Int,
   }
 
   near_line(wall.line, corner, ray, share, whole)
-  touch_is_its_stretch(wall, ray)
+  touch_is_its_span(wall, ray)
   prove wall.line.offset(corner) == 0
   if wall.touch(ray) is some(touch) {
     offset_in_measures(wall.line, ray, share, whole)
-    stretch_has_point(touch, measures(wall.line, ray), ray.extent(), share, whole)
+    span_has_point(touch, measures(wall.line, ray), ray.extent(), share, whole)
   }
 }
 
-proof fn stretch_has_point(touch: Touch, line: Measures, extent: Int, share: Int, whole: Int) {
-  require is_stretch(touch, line, extent), extent >= 0, whole > 0, line.before + line.after > 0
+proof fn span_has_point(touch: Touch, line: Measures, extent: Int, share: Int, whole: Int) {
+  require is_span(touch, line, extent), extent >= 0, whole > 0, line.before + line.after > 0
   require (line.before * (whole - share) - line.after * share).abs() <= line.margin * whole
   claim touch.start * whole <= extent * share <= touch.end * whole
 

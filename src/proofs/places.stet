@@ -39,7 +39,7 @@ proof fn touch_has_point(wall: Wall, ray: Segment, share: Int, whole: Int) {
 
   if wall.touch(ray) is some(touch) {
     offset_in_measures(wall.line, ray, share, whole)
-    stretch_has_point(touch, measures(wall.line, ray), ray.extent(), share, whole)
+    span_has_point(touch, measures(wall.line, ray), ray.extent(), share, whole)
   }
 }
 
@@ -79,7 +79,7 @@ pub proof fn a_corner_adds_one_crossing(
 }
 
 // A point of a ray where it meets a wall or a corner, `share / whole` of the way along. The span is
-// a stretch of the ray around it, with the greatest loss there.
+// the part of the ray around it, with the greatest loss there.
 pub spec data Place { share: Int, whole: Int, span: crossings.Span }
 
 // At the span's start the ray is still over 0.103 mm short of the wall's line, and at its end it's
@@ -187,12 +187,12 @@ proof fn met_means_touched(wall: Wall, ray: Segment, place: Place) {
   if wall.touch(ray) is some(touch) {
     offset_in_measures(wall.line, ray, place.span.start, ray.extent())
     offset_in_measures(wall.line, ray, place.span.end, ray.extent())
-    stretch_is_inside(touch, measures(wall.line, ray), ray.extent(), place.span)
+    span_is_inside(touch, measures(wall.line, ray), ray.extent(), place.span)
   }
 }
 
-proof fn stretch_is_inside(touch: Touch, line: Measures, extent: Int, span: crossings.Span) {
-  require is_stretch(touch, line, extent), line.before + line.after > 0
+proof fn span_is_inside(touch: Touch, line: Measures, extent: Int, span: crossings.Span) {
+  require is_span(touch, line, extent), line.before + line.after > 0
   require line.before * (extent - span.start) - line.after * span.start > line.margin * extent
   require line.before * (extent - span.end) - line.after * span.end < -line.margin * extent
   claim crossings.is_inside(touch, span)

@@ -51,7 +51,7 @@ pub proof fn wall_order_is_ignored(plan: Plan, other: Plan, spot: Point) {
   }
 }
 
-// Redrawing a wall as two joined pieces changes no spot's ratio.
+// Redrawing a wall as two joined sections changes no spot's ratio.
 pub proof fn redrawing_is_ignored(plan: Plan, other: Plan, cut: walls.Cut, spot: Point) {
   require are_comparable(plan, other, spot), walls.is_redrawn(plan.walls, other.walls, cut)
   claim if plan.ratio_at(spot) returns before and other.ratio_at(spot) returns after {

@@ -1,3 +1,4 @@
+// Reordering walls, and redrawing one as two sections, which are walls in their own right.
 part of walls
 
 spec fn touches_no_more(a: [Wall], b: [Wall], ray: Segment) -> Bool {
@@ -41,11 +42,11 @@ pub spec fn is_joint(line: Segment, joint: Point) -> Bool {
     and joint != line.to
 }
 
-// The piece goes in the line's direction, for `share / whole` of its length.
-spec fn is_share(piece: Segment, line: Segment, share: Int, whole: Int) -> Bool {
+// The section goes in the line's direction, for `share / whole` of its length.
+spec fn is_share(section: Segment, line: Segment, share: Int, whole: Int) -> Bool {
   0 < share < whole
-    and (piece.to.x - piece.from.x) * whole == (line.to.x - line.from.x) * share
-    and (piece.to.y - piece.from.y) * whole == (line.to.y - line.from.y) * share
+    and (section.to.x - section.from.x) * whole == (line.to.x - line.from.x) * share
+    and (section.to.y - section.from.y) * whole == (line.to.y - line.from.y) * share
 }
 
 proof fn joint_makes_shares(line: Segment, joint: Point) {
@@ -63,21 +64,21 @@ proof fn scaled_order(a: Int, b: Int, c: Int, d: Int, m: Int, n: Int) {
   claim (a > b) == (c > d) and (a < -b) == (c < -d)
 }
 
-proof fn piece_is_to_scale(piece: Segment, line: Segment, point: Point) {
-  require is_share(piece, line, piece.extent(), line.extent()), line.offset(piece.from) == 0
-  claim piece.offset(point) * line.extent() == line.offset(point) * piece.extent()
-  claim piece.margin() * line.extent() == line.margin() * piece.extent()
-  claim piece.side(point) == line.side(point)
+proof fn section_is_to_scale(section: Segment, line: Segment, point: Point) {
+  require is_share(section, line, section.extent(), line.extent()), line.offset(section.from) == 0
+  claim section.offset(point) * line.extent() == line.offset(point) * section.extent()
+  claim section.margin() * line.extent() == line.margin() * section.extent()
+  claim section.side(point) == line.side(point)
 
-  prove piece.offset(point) * line.extent() == line.offset(point) * piece.extent()
+  prove section.offset(point) * line.extent() == line.offset(point) * section.extent()
 
   scaled_order(
-    piece.offset(point),
-    piece.margin(),
+    section.offset(point),
+    section.margin(),
     line.offset(point),
     line.margin(),
     line.extent(),
-    piece.extent(),
+    section.extent(),
   )
 }
 
@@ -92,17 +93,15 @@ spec fn measures(line: Segment, ray: Segment) -> Measures {
   }
 }
 
-// The touch is the stretch of the ray that's within the margin, rounded outward.
-spec fn is_stretch(touch: Touch, line: Measures, extent: Int) -> Bool {
+// The touch is the span of the ray that's within the margin, rounded outward.
+spec fn is_span(touch: Touch, line: Measures, extent: Int) -> Bool {
   across = line.before + line.after
   touch.start * across <= (line.before - line.margin) * extent < (touch.start + 1) * across
     and (touch.end - 1) * across < (line.before + line.margin) * extent <= touch.end * across
 }
 
-proof fn touch_is_its_stretch(wall: Wall, ray: Segment) {
-  claim if wall.touch(ray) is some(touch) {
-    is_stretch(touch, measures(wall.line, ray), ray.extent())
-  }
+proof fn touch_is_its_span(wall: Wall, ray: Segment) {
+  claim if wall.touch(ray) is some(touch) { is_span(touch, measures(wall.line, ray), ray.extent()) }
 }
 
 proof fn scale_keeps_size(a: Int, b: Int, m: Int, n: Int) {
@@ -115,7 +114,7 @@ proof fn scale_keeps_order(k: Int, a: Int, b: Int, c: Int, d: Int, m: Int, n: In
   claim (k * a <= b) == (k * c <= d) and (k * a < b) == (k * c < d)
 }
 
-proof fn stretch_ignores_scale(
+proof fn span_ignores_scale(
   a: Touch,
   b: Touch,
   small: Measures,
@@ -128,8 +127,8 @@ proof fn stretch_ignores_scale(
   require small.before * m == large.before * n,
     small.after * m == large.after * n,
     small.margin * m == large.margin * n
-  require is_stretch(a, small, extent)
-  require is_stretch(b, large, extent)
+  require is_span(a, small, extent)
+  require is_span(b, large, extent)
   claim a.start == b.start and a.end == b.end
 
   spec p = small.before + small.after
@@ -172,27 +171,27 @@ proof fn stretch_ignores_scale(
   )
 }
 
-proof fn piece_has_the_same_stretch(piece: Wall, wall: Wall, ray: Segment) {
-  require is_share(piece.line, wall.line, piece.line.extent(), wall.line.extent())
-  require wall.line.offset(piece.line.from) == 0
-  claim piece.line.separates(ray.from, ray.to) == wall.line.separates(ray.from, ray.to)
-  claim if piece.touch(ray) is some(a) and wall.touch(ray) is some(b) {
+proof fn section_has_the_same_span(section: Wall, wall: Wall, ray: Segment) {
+  require is_share(section.line, wall.line, section.line.extent(), wall.line.extent())
+  require wall.line.offset(section.line.from) == 0
+  claim section.line.separates(ray.from, ray.to) == wall.line.separates(ray.from, ray.to)
+  claim if section.touch(ray) is some(a) and wall.touch(ray) is some(b) {
     a.start == b.start and a.end == b.end
   }
 
-  piece_is_to_scale(piece.line, wall.line, ray.from)
-  piece_is_to_scale(piece.line, wall.line, ray.to)
-  touch_is_its_stretch(piece, ray)
-  touch_is_its_stretch(wall, ray)
-  if piece.touch(ray) is some(a) and wall.touch(ray) is some(b) {
+  section_is_to_scale(section.line, wall.line, ray.from)
+  section_is_to_scale(section.line, wall.line, ray.to)
+  touch_is_its_span(section, ray)
+  touch_is_its_span(wall, ray)
+  if section.touch(ray) is some(a) and wall.touch(ray) is some(b) {
     spec m = wall.line.extent()
-    spec n = piece.line.extent()
-    scale_keeps_size(piece.line.offset(ray.from), wall.line.offset(ray.from), m, n)
-    scale_keeps_size(piece.line.offset(ray.to), wall.line.offset(ray.to), m, n)
-    stretch_ignores_scale(
+    spec n = section.line.extent()
+    scale_keeps_size(section.line.offset(ray.from), wall.line.offset(ray.from), m, n)
+    scale_keeps_size(section.line.offset(ray.to), wall.line.offset(ray.to), m, n)
+    span_ignores_scale(
       a,
       b,
-      measures(piece.line, ray),
+      measures(section.line, ray),
       measures(wall.line, ray),
       ray.extent(),
       m,
@@ -221,14 +220,14 @@ proof fn share_is_smaller(a: Int, b: Int, share: Int, whole: Int) {
   claim min(0, b) <= a <= max(0, b)
 }
 
-// The pieces add no touch of their own, and one of them has the whole's.
+// The sections add no touch of their own, and one of them has the whole's.
 spec fn are_shared(whole: Touch?, first: Touch?, second: Touch?) -> Bool {
   (first is none or first == whole)
     and (second is none or second == whole)
     and (whole == first or whole == second)
 }
 
-proof fn pieces_touch_as_the_whole(
+proof fn sections_touch_as_the_whole(
   wall: Wall,
   first: Wall,
   second: Wall,
@@ -242,8 +241,8 @@ proof fn pieces_touch_as_the_whole(
 
   joint_makes_shares(wall.line, joint)
   joint_is_between(wall.line, joint, ray)
-  piece_has_the_same_stretch(first, wall, ray)
-  piece_has_the_same_stretch(second, wall, ray)
+  section_has_the_same_span(first, wall, ray)
+  section_has_the_same_span(second, wall, ray)
 }
 
 proof fn direction_is_ignored(wall: Wall, other: Wall, ray: Segment) {
@@ -263,10 +262,10 @@ pub spec fn is_drawn(wall: Wall, a: Point, b: Point, loss: Int) -> Bool {
     and (wall.line == Segment { from: a, to: b } or wall.line == Segment { from: b, to: a })
 }
 
-// One wall, redrawn as two joined pieces.
+// One wall, redrawn as two joined sections.
 pub data Cut { whole: Wall, joint: Point, first: Wall, second: Wall }
 
-// `after` has the cut's pieces in place of its whole, and the same other walls in any order.
+// `after` has the cut's sections in place of its whole, and the same other walls in any order.
 pub spec fn is_redrawn(before: [Wall], after: [Wall], cut: Cut) -> Bool {
   cut.whole.stretch is none
     and is_joint(cut.whole.line, cut.joint)
@@ -286,17 +285,17 @@ pub proof fn cutting_is_ignored(before: [Wall], after: [Wall], cut: Cut, ray: Se
   spec first = Wall { ..cut.whole, line: Segment { from: cut.whole.line.from, to: cut.joint } }
   spec second = Wall { ..cut.whole, line: Segment { from: cut.joint, to: cut.whole.line.to } }
 
-  // Either piece may have been drawn backward.
+  // Either section may have been drawn backward.
   direction_is_ignored(cut.first, first, ray)
   direction_is_ignored(cut.second, second, ray)
-  pieces_touch_as_the_whole(cut.whole, first, second, cut.joint, ray)
+  sections_touch_as_the_whole(cut.whole, first, second, cut.joint, ray)
 
   // So both plans have the same touches.
-  pieces_stand_in(before, after, cut, ray)
+  sections_stand_in(before, after, cut, ray)
   same_touches_same_loss(before, after, ray)
 }
 
-proof fn pieces_stand_in(before: [Wall], after: [Wall], cut: Cut, ray: Segment) {
+proof fn sections_stand_in(before: [Wall], after: [Wall], cut: Cut, ray: Segment) {
   require before.has(cut.whole), after.has(cut.first), after.has(cut.second)
   require every wall in before { wall == cut.whole or after.has(wall) }
   require every wall in after { wall == cut.first or wall == cut.second or before.has(wall) }

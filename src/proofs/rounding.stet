@@ -96,24 +96,24 @@ pub spec fn is_beside(point: Point, meant: Meant, scale: Int, at: Fraction) -> B
     and max(gap_x.abs(), gap_y.abs()) <= plan_error * scale * at.whole
 }
 
-// A transmitter, a spot or an opening's end that's within 0.1 mm of a piece of a wall is still on
-// that piece once its joints are rounded to six decimals, whether up or down.
+// A transmitter, a spot or an opening's end that's within 0.1 mm of a section of a wall is still on
+// that section once its joints are rounded to six decimals, whether up or down.
 pub proof fn a_rounded_joint_leaves_a_point_on_its_wall(
-  piece: Segment,
+  section: Segment,
   meant: Meant,
   scale: Int,
   point: Point,
   at: Fraction,
 ) {
-  require scale > 0, is_beside(point, meant, scale, at), is_rounded(piece, meant, scale, 1)
-  claim piece.holds(point)
+  require scale > 0, is_beside(point, meant, scale, at), is_rounded(section, meant, scale, 1)
+  claim section.holds(point)
   claim every ray: Segment {
-    if ray.from == point or ray.to == point { not is_in_the_way(piece, ray) }
+    if ray.from == point or ray.to == point { not is_in_the_way(section, ray) }
   }
 
-  joint_moves_little(piece.from.x, piece.to.x, meant.from_x, meant.to_x, point.x, at, scale)
-  joint_moves_little(piece.from.y, piece.to.y, meant.from_y, meant.to_y, point.y, at, scale)
-  holds_just_what_is_near(piece, point)
+  joint_moves_little(section.from.x, section.to.x, meant.from_x, meant.to_x, point.x, at, scale)
+  joint_moves_little(section.from.y, section.to.y, meant.from_y, meant.to_y, point.y, at, scale)
+  holds_just_what_is_near(section, point)
 }
 
 proof fn joint_moves_little(

@@ -37,7 +37,7 @@ pub proof fn one_crossing(touches: [Touch]) {
   }
 }
 
-// A stretch of a ray, and the greatest loss in it.
+// A part of a ray, and the greatest loss in it.
 pub spec data Span { start: Int, end: Int, loss: Int }
 
 pub spec fn is_inside(touch: Touch, span: Span) -> Bool {
