@@ -4,12 +4,12 @@ import ./geometry { Segment }
 import ./openings { Opening }
 import ./plan_file
 import ./plans { Plan }
-import ./walls { Wall }
+import ./walls { Piece, Wall }
 
-// The walls of a plan that has these lines, and the least else that it needs.
-pub fn walls_of(lines: [Text]) -> List<Wall> {
+// The pieces of a plan that has these lines, and the least else that it needs.
+pub fn read_pieces(lines: [Text]) -> List<Piece> {
   start = "grid 0 0 0 0 1\nnoise 0\nloss-at-1m 0\nloss-per-decade 0\ntransmitter 0 0 0 1"
-  plan_file.parse("{start}\n{lines.join("\n")}").walls
+  plan_file.parse("{start}\n{lines.join("\n")}").pieces
 }
 
 pub data Sketch { walls: List<Wall>, openings: List<Opening> = [] }
@@ -24,7 +24,7 @@ pub fn Sketch.lines(self) -> List<Text> {
     + @openings.map(opening => line_of("opening", opening.line, opening.loss))
 }
 
-pub fn Sketch.read(self) -> List<Wall> { walls_of(@lines()) }
+pub fn Sketch.read(self) -> List<Piece> { read_pieces(@lines()) }
 
 pub fn Sketch.is_accepted(self) -> Bool {
   _ = @read() catch _ { return false }

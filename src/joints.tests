@@ -4,6 +4,7 @@ import ./geometry { Coordinate }
 import ./lattices { Lattice }
 import ./shapes { segment }
 import ./strokes { Stroke, random_stroke }
+import ./walls { loss_along, uncut }
 
 fn wall(x1: Coordinate, y1: Coordinate, x2: Coordinate, y2: Coordinate, loss: Loss = 4) -> Wall {
   Wall { line: segment(x1, y1, x2, y2), loss }
@@ -43,6 +44,6 @@ test "joining changes no ray's loss, and gives the same walls however they're dr
   expect Set.of(joined) == Set.of(join(whole))
   for _ in 0..50 {
     ray = fine.line(random_stroke(edit rng).twelfths(-12, 24))
-    expect walls.loss_along(ray, joined) == walls.loss_along(ray, whole)
+    expect loss_along(ray, uncut(joined)) == loss_along(ray, uncut(whole))
   }
 }

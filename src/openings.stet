@@ -14,7 +14,7 @@ import ./geometry { Segment }
 import ./overlaps { has_length, is_held, overlap }
 import ./proofs/distances { opening_reach, position_error }
 import ./stretches { Stretch }
-import ./walls { Wall }
+import ./walls { Piece, Wall }
 
 part proofs/openings
 
@@ -36,8 +36,11 @@ pub fn is_along_a_wall(line: Segment, walls: [Wall]) -> Bool {
       every done in along[..index] { not is_held(line, done.line) }
     }
 
-    alike = along.filter(other => other.loss == wall.loss)
-    if overlaps.is_covered(line, alike.map(other => other.line)) { return true }
+    alike = along.filter(other => other.loss == wall.loss).map(other => other.line)
+
+    // This step keeps the proof quick.
+    prove every other in alike { walls.any(one => one.line == other) }
+    if overlaps.is_covered(line, alike) { return true }
   }
 
   false
@@ -45,13 +48,13 @@ pub fn is_along_a_wall(line: Segment, walls: [Wall]) -> Bool {
 
 // What's left of the wall, and its openings. Openings that overlap are all drawn, and a ray pays
 // once for them, as for a wall that's drawn twice.
-fn pieces_of(wall: Wall, openings: [Opening]) -> List<Wall> {
+fn pieces_of(wall: Wall, openings: [Opening]) -> List<Piece> {
   claim never panics
   claim terminates
   claim every piece in result { is_piece_of(piece, wall, openings) }
   claim is_cut(wall, result, openings)
 
-  var drawn = List<Wall>(), gaps = List<Stretch>(), loss = wall.loss
+  var drawn = List<Piece>(), gaps = List<Stretch>(), loss = wall.loss
   for index, opening in openings {
     invariant may_have_loss(wall, loss, openings)
     invariant if is_unopened(wall, openings) {
@@ -71,34 +74,32 @@ fn pieces_of(wall: Wall, openings: [Opening]) -> List<Wall> {
     if alignment.runs_along { gaps.push(alignment.near) }
 
     // It's drawn even with no gap, or making a wall longer could take away its steel door.
-    drawn.push(Wall { line: wall.line, loss: opening.loss, stretch: alignment.near })
+    drawn.push(Piece { line: wall.line, loss: opening.loss, stretch: alignment.near })
   }
 
   what_is_left(Wall { ..wall, loss }, gaps) + drawn
 }
 
-fn what_is_left(wall: Wall, gaps: [Stretch]) -> List<Wall> {
+fn what_is_left(wall: Wall, gaps: [Stretch]) -> List<Piece> {
   proved require every gap in gaps { wall.line.extent() > 0 and gap.end <= wall.line.extent() }
   claim never panics
   claim terminates
-  claim if gaps.is_empty() { result == [wall] }
+  claim if gaps.is_empty() { result == [wall.uncut()] }
   claim every piece in result {
     piece.line == wall.line and piece.loss == wall.loss and every gap in gaps { avoids(piece, gap) }
   }
 
   claim every at in 0..=wall.line.extent() {
-    if stands_at(wall, at) {
-      (any piece in result { stands_at(piece, at) })
-        or any gap in gaps { gap.has(at, position_error) }
-    }
+    (any piece in result { stands_at(piece, at) })
+      or any gap in gaps { gap.has(at, position_error) }
   }
 
-  if gaps.is_empty() { return [wall] }
+  if gaps.is_empty() { return [wall.uncut()] }
   left = stretches.between(gaps, wall.line.extent(), wall.line.slack())
-  left.map(stretch => Wall { ..wall, stretch })
+  left.map(stretch => Piece { line: wall.line, loss: wall.loss, stretch })
 }
 
-pub fn cut_into(walls: [Wall], openings: [Opening]) -> List<Wall> {
+pub fn cut_into(walls: [Wall], openings: [Opening]) -> List<Piece> {
   // All that's drawn is exactly on some wall, and is either an opening or a part that none
   // replaces.
   claim every piece in result {

@@ -1,6 +1,6 @@
 // These read whole plans, since reading is what joins the walls and cuts the openings.
 import random
-import ./drawn_plans { Sketch, walls_of }
+import ./drawn_plans { Sketch, read_pieces }
 import ./geometry { Point }
 import ./lattices { Lattice, turned }
 import ./plan_file
@@ -9,7 +9,7 @@ import ./strokes { Stroke, bricks, model_loss, model_walls, place, random_openin
 // What the ray pays, in decibels, as it goes north from (x, -1) to (x, 1).
 fn loss_at(micrometers: Int, lines: [Text]) -> Int {
   from = Point { x: micrometers, y: -1_000_000 }
-  walls.loss_along(Segment { from, to: Point { ..from, y: 1_000_000 } }, walls_of(lines))
+  walls.loss_along(Segment { from, to: Point { ..from, y: 1_000_000 } }, read_pieces(lines))
     / 1_000_000
 }
 
@@ -57,7 +57,7 @@ test "a tiny opening opens its wall, however rounding has turned it" {
 
 test "a ray along a steel door pays only for the wall that meets it" {
   ray = Segment { from: Point { x: 0, y: each(0, 50) }, to: Point { x: 9_000_000, y: 0 } }
-  opened = walls_of(["wall 0 0 9 0 12", "opening 2 0 4 0 30", "wall 3 0 9 0.2 7"])
+  opened = read_pieces(["wall 0 0 9 0 12", "opening 2 0 4 0 30", "wall 3 0 9 0.2 7"])
   expect walls.loss_along(ray, opened) == 7_000_000
 }
 
@@ -106,7 +106,7 @@ test "rays pay as in the model, however the plan is turned, rounded, cut and ord
 
   var lines = draw(edit rng, lattice, strokes, openings).lines()
   rng.shuffle(edit lines)
-  opened = walls_of(lines)
+  opened = read_pieces(lines)
   expected = model_walls(strokes, openings)
   for _ in 0..40 {
     ray = random_wall(edit rng)
@@ -137,9 +137,9 @@ test "an opening is accepted just when walls of one loss have all of its bricks"
 
     lines = draw(edit rng, lattice, strokes, [opening]).lines()
     if is_along {
-      _ = walls_of(lines)
+      _ = read_pieces(lines)
     } else {
-      expect walls_of(lines) fails plan_file.Mistake { .. }
+      expect read_pieces(lines) fails plan_file.Mistake { .. }
     }
   }
 }

@@ -5,7 +5,7 @@ import ./joints
 import ./openings { Opening }
 import ./plans { Axis, Grid, Plan, Step, Transmitter }
 import ./radio { Channel, PathLoss }
-import ./walls { Wall, max_walls }
+import ./walls { Piece, Wall, max_pieces }
 
 pub data Mistake { message: Text }
 
@@ -153,8 +153,8 @@ fn missing(keyword: Keyword) -> Mistake {
   Mistake { message: "the plan needs a line '{keyword.word} {keyword.operands}'" }
 }
 
-fn with_openings(take drawn: List<Wall>, listed: [OpeningLine]) -> List<Wall> {
-  claim if listed.is_empty() { succeeds and result == drawn }
+fn with_openings(drawn: [Wall], listed: [OpeningLine]) -> List<Piece> {
+  claim if listed.is_empty() { succeeds and result == walls.uncut(drawn) }
   claim if not listed.is_empty() {
     whole = joints.join(drawn)
     succeeds == listed.all(one => openings.is_along_a_wall(one.opening.line, whole))
@@ -163,35 +163,35 @@ fn with_openings(take drawn: List<Wall>, listed: [OpeningLine]) -> List<Wall> {
       }
   }
 
-  if listed.is_empty() { return drawn }
+  if listed.is_empty() { return walls.uncut(drawn) }
 
-  walls = joints.join(drawn)
+  joined = joints.join(drawn)
   for one in listed {
-    if not openings.is_along_a_wall(one.opening.line, walls) {
+    if not openings.is_along_a_wall(one.opening.line, joined) {
       fail mistake_on(one.line_number, "the opening doesn't lie along a wall")
     }
   }
 
-  openings.cut_into(walls, listed.map(one => one.opening))
+  openings.cut_into(joined, listed.map(one => one.opening))
 }
 
-type WallCount = Int where 0 <= it <= max_walls
+type PieceCount = Int where 0 <= it <= max_pieces
 
 // Only tests pass a limit, since a plan that reaches the real one takes tens of gigabytes.
-fn Draft.finish(take self, wall_limit: WallCount = max_walls) -> Plan {
-  walls = with_openings(@walls, @openings)
+fn Draft.finish(take self, piece_limit: PieceCount = max_pieces) -> Plan {
+  pieces = with_openings(@walls, @openings)
   grid = @grid else fail missing(:grid)
   noise = @noise else fail missing(:noise)
   at_one_meter = @at_one_meter else fail missing(:loss_at_1m)
   per_decade = @per_decade else fail missing(:per_decade)
   if @transmitters.is_empty() { fail missing(:transmitter) }
-  if walls.size > wall_limit {
-    fail Mistake { message: "the plan has more than {wall_limit.with_commas()} walls" }
+  if pieces.size > piece_limit {
+    fail Mistake { message: "the plan has more than {piece_limit.with_commas()} walls" }
   }
 
   path_loss = PathLoss { at_one_meter, per_decade }
   threshold = @threshold else plans.default_threshold
-  Plan { grid, noise, threshold, path_loss, transmitters: @transmitters, walls }
+  Plan { grid, noise, threshold, path_loss, transmitters: @transmitters, pieces }
 }
 
 // A line ends with LF, CR LF or CR alone, as an editor would show it.

@@ -25,14 +25,14 @@ test "every kind of line is read" {
     transmitters: [
       Transmitter { spot: Point { x: 1_000_000, y: -2_000_000 }, power: 20_000_000, channel: 6 },
     ],
-    walls: [
+    pieces: [
       Wall {
         line: Segment {
           from: Point { x: 300_000, y: 10_000_000 },
           to: Point { x: -666_667, y: 2_000_000 },
         },
         loss: 3_500_000,
-      },
+      }.uncut(),
     ],
   }
 }
@@ -56,7 +56,7 @@ test "comments, spacing, line order and a Windows editor's habits change nothing
 }
 
 test "a comment ends at a carriage return, and doesn't swallow the walls after it" {
-  expect parse("{smallest}\n# walls\rwall 2 -1 2 1 10\rwall 3 -1 3 1 10\r").walls.size == 2
+  expect parse("{smallest}\n# walls\rwall 2 -1 2 1 10\rwall 3 -1 3 1 10\r").pieces.size == 2
 }
 
 test "any mix of line endings and comments gives the same plan and line numbers" (seed: u64) {
@@ -117,8 +117,8 @@ test "a plan may have as many walls as the limit, and no more" {
   var draft = Draft {}
   for index, line in smallest.lines() { draft.add_line(line, index + 1) }
   for line_number in 6..=7 { draft.add_line("wall 0 0 1 1 3", line_number) }
-  expect draft.finish(wall_limit: 2).walls.size == 2
-  expect draft.finish(wall_limit: 1) fails Mistake { message: "the plan has more than 1 walls" }
+  expect draft.finish(piece_limit: 2).pieces.size == 2
+  expect draft.finish(piece_limit: 1) fails Mistake { message: "the plan has more than 1 walls" }
 }
 
 test "the limit counts the walls that there are once the openings are cut" {
@@ -127,8 +127,8 @@ test "the limit counts the walls that there are once the openings are cut" {
     draft.add_line(line, index + 1)
   }
 
-  expect draft.finish(wall_limit: 3).walls.size == 3
-  expect draft.finish(wall_limit: 2) fails Mistake { message: "the plan has more than 2 walls" }
+  expect draft.finish(piece_limit: 3).pieces.size == 3
+  expect draft.finish(piece_limit: 2) fails Mistake { message: "the plan has more than 2 walls" }
 }
 
 test "an opening is cut out of its wall as it's read, and drawn in the gap" {
@@ -136,13 +136,13 @@ test "an opening is cut out of its wall as it's read, and drawn in the gap" {
     "{smallest}\n{each("wall 0 0 9 0 4\nopening 3 0 2 0 1", "opening 3 0 2 0 1\nwall 0 0 9 0 4")}"
   )
   whole = parse("{smallest}\nwall 0 0 9 0 4")
-  pieces = [(0, 2, 4), (3, 9, 4), (2, 3, 1)].map(((start, end, loss)) => Wall {
-    line: whole.walls[0].line,
+  pieces = [(0, 2, 4), (3, 9, 4), (2, 3, 1)].map(((start, end, loss)) => Piece {
+    line: whole.pieces[0].line,
     loss: loss * 1_000_000,
     stretch: Stretch { start: start * 1_000_000, end: end * 1_000_000 },
   })
 
-  expect plan == Plan { ..whole, walls: pieces }
+  expect plan == Plan { ..whole, pieces }
 }
 
 test "an opening's ends may be 0.103 mm off its wall, and no further" {

@@ -2,7 +2,7 @@
 import ./decibels { Level, math_is_broken }
 import ./geometry { Coordinate, Point, Segment }
 import ./radio { Channel, PathLoss, Signal }
-import ./walls { Wall, max_walls }
+import ./walls { Piece, max_pieces }
 
 part proofs/plans
 
@@ -62,8 +62,8 @@ pub data Plan {
   threshold: Level = default_threshold,  // the least ratio that's usable
   path_loss: PathLoss,
   transmitters: List<Transmitter>,
-  walls: List<Wall>,  // with each opening cut out, and drawn as a wall of its own
-} where not transmitters.is_empty() and walls.size <= max_walls
+  pieces: List<Piece>,  // the walls, with each opening cut out and drawn in its gap
+} where not transmitters.is_empty() and pieces.size <= max_pieces
 
 pub fn Plan.channels(self) -> List<Channel> {
   @transmitters.map(transmitter => transmitter.channel)
@@ -83,11 +83,11 @@ pub fn Plan.signal(self, transmitter: Transmitter, spot: Point) -> Signal {
 
   spec path = Segment { from: transmitter.spot, to: spot }
   claim result.channel == transmitter.channel
-  claim result.level + @path_loss.over(path.length_in_meters()) + walls.loss_along(path, @walls)
+  claim result.level + @path_loss.over(path.length_in_meters()) + walls.loss_along(path, @pieces)
     == transmitter.power
 
   ray = Segment { from: transmitter.spot, to: spot }
-  loss = @path_loss.over(ray.length_in_meters()) + walls.loss_along(ray, @walls)
+  loss = @path_loss.over(ray.length_in_meters()) + walls.loss_along(ray, @pieces)
   Signal { level: transmitter.power - loss, channel: transmitter.channel }
 }
 

@@ -11,6 +11,7 @@ test "an axis includes its end only if a step lands on it" {
 
 test "a wall weakens the signal on one side and the interference on the other" {
   origin = Axis { low: 0, high: 0, step: picometers_per_micrometer }
+  wall = walls.Wall { line: Segment { from: point(5, -1), to: point(5, 1) }, loss: 7 * decibel }
   plan = Plan {
     grid: Grid { x: origin, y: origin },
     noise: -200 * decibel,
@@ -19,7 +20,7 @@ test "a wall weakens the signal on one side and the interference on the other" {
       Transmitter { spot: point(0, 0), power: 20 * decibel, channel: 1 },
       Transmitter { spot: point(11, 0), power: 15 * decibel, channel: 1 },
     ],
-    walls: [Wall { line: Segment { from: point(5, -1), to: point(5, 1) }, loss: 7 * decibel }],
+    pieces: [wall.uncut()],
   }
 
   expect plan.ratio_at(point(1, 0)).to_fixed(2) == "32.00"   // -20 dBm against -52 dBm

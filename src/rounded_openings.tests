@@ -5,7 +5,7 @@ import ./drawn_plans { Sketch }
 import ./geometry { Point, Segment }
 import ./lattices { off_by }
 import ./openings { Opening }
-import ./walls { Wall, loss_along }
+import ./walls { Wall, loss_along, uncut }
 
 fn wall_between(from: Point, to: Point, loss: Int) -> Wall {
   Wall { line: Segment { from, to }, loss }
@@ -100,7 +100,7 @@ test "a ray that's a millimeter from every opening pays as if there were none" (
   for _ in 0..300 {
     ray = random_ray(edit rng, sketch)
     if sketch.openings.all(opening => are_a_millimeter_apart(ray, opening.line)) {
-      expect loss_along(ray, opened) == loss_along(ray, sketch.walls)
+      expect loss_along(ray, opened) == loss_along(ray, uncut(sketch.walls))
     }
   }
 }
@@ -153,7 +153,7 @@ test "an opening that's beside its wall counts as one cut by hand exactly on it"
   opened = sketch.read()
   for _ in 0..300 {
     ray = random_ray(edit rng, sketch)
-    expect loss_along(ray, opened) == loss_along(ray, by_hand)
+    expect loss_along(ray, opened) == loss_along(ray, uncut(by_hand))
   }
 }
 
@@ -211,8 +211,8 @@ test "what's within 0.1 mm of a wall stays on it, with six-decimal joints" (seed
     from = misplaced(edit rng, row.at(steps), 100)
     across = row.ray_through(nudged(edit rng, row.at(rng.below(30)), 100_000))
     for to in [across.from, across.to] {
-      expect loss_along(Segment { from, to }, sections) == 0
-      expect loss_along(Segment { from: to, to: from }, sections) == 0
+      expect loss_along(Segment { from, to }, uncut(sections)) == 0
+      expect loss_along(Segment { from: to, to: from }, uncut(sections)) == 0
     }
   }
 

@@ -16,13 +16,22 @@ part proofs/places
 part proofs/redrawing
 part proofs/rounding
 
-// Each piece of a wall that has openings keeps the whole line, and stands on just a stretch of it.
-pub data Wall { line: Segment, loss: Loss, stretch: Stretch? = none }
+// A wall as the plan draws it.
+pub data Wall { line: Segment, loss: Loss }
 
-pub const max_walls = crossings.max_touches
+// What rays are traced against: a wall that isn't cut, what's left of one beside an opening, or the
+// opening itself. It keeps its wall's whole line, and stands on a stretch of that. An uncut wall
+// has no stretch, since one from end to end would make each ray slower to trace.
+pub data Piece { line: Segment, loss: Loss, stretch: Stretch? }
+
+pub fn Wall.uncut(self) -> Piece { Piece { line: @line, loss: @loss, stretch: none } }
+
+pub fn uncut(walls: [Wall]) -> List<Piece> { walls.map(wall => wall.uncut()) }
+
+pub const max_pieces = crossings.max_touches
 
 // Positions go from 0 at the ray's start to its extent at its end.
-fn Wall.touch(self, ray: Segment) -> Touch? {
+fn Piece.touch(self, ray: Segment) -> Touch? {
   claim never panics
   claim terminates
 
@@ -44,14 +53,14 @@ fn Wall.touch(self, ray: Segment) -> Touch? {
   Touch { start: Int(start), end: Int(end), loss: @loss }
 }
 
-pub fn loss_along(ray: Segment, walls: [Wall]) -> Int {
-  require walls.size <= max_walls
+pub fn loss_along(ray: Segment, pieces: [Piece]) -> Int {
+  require pieces.size <= max_pieces
   claim never panics
   claim terminates
-  claim 0 <= result <= max_walls * decibels.max_level
+  claim 0 <= result <= max_pieces * decibels.max_level
 
-  // What's known of the total of the walls' touches.
-  spec touches = walls.filter_map(wall => wall.touch(ray))
+  // What's known of the total of the pieces' touches.
+  spec touches = pieces.filter_map(piece => piece.touch(ray))
   claim result == crossings.paid_by(touches, Int.max_value())
   claim every touch in touches { touch.loss <= result }
   claim result <= touches.sum(touch => touch.loss)
@@ -59,7 +68,7 @@ pub fn loss_along(ray: Segment, walls: [Wall]) -> Int {
     result == 0 or any touch in touches { touch.loss == result }
   }
 
-  found = walls.filter_map(wall => wall.touch(ray))
+  found = pieces.filter_map(piece => piece.touch(ray))
   prove found == touches
   crossings.total_loss(found)
 }

@@ -6,43 +6,50 @@ pub spec fn is_in_the_way(line: Segment, ray: Segment) -> Bool {
   line.separates(ray.from, ray.to) and ray.side(line.from) != ray.side(line.to)
 }
 
-// The same for a wall that may stand on just a stretch of its line.
-pub spec fn blocks(wall: Wall, ray: Segment) -> Bool {
+// The same for a piece, which may stand on just a stretch of its line.
+pub spec fn blocks(piece: Piece, ray: Segment) -> Bool {
   opaque
-  is_in_the_way(wall.line, ray)
-    and if wall.stretch is some(own) {
-      ray.side_at(wall.line, own.start) != ray.side_at(wall.line, own.end)
+  is_in_the_way(piece.line, ray)
+    and if piece.stretch is some(own) {
+      ray.side_at(piece.line, own.start) != ray.side_at(piece.line, own.end)
     }
 }
 
+// So what's proved of pieces holds for walls that aren't cut.
+pub proof fn an_uncut_wall_blocks_as_drawn(wall: Wall, ray: Segment) {
+  claim blocks(wall.uncut(), ray) == is_in_the_way(wall.line, ray)
+}
+
 // A ray pays at least the loss of any wall in its way, and no more than all of those together.
-pub proof fn only_walls_in_the_way_count(walls: [Wall], ray: Segment) {
-  require walls.size <= max_walls
-  claim every wall in walls {
-    if blocks(wall, ray) { wall.loss <= loss_along(ray, walls) }
+pub proof fn only_walls_in_the_way_count(pieces: [Piece], ray: Segment) {
+  require pieces.size <= max_pieces
+  claim every piece in pieces {
+    if blocks(piece, ray) { piece.loss <= loss_along(ray, pieces) }
   }
 
   claim 0
-    <= loss_along(ray, walls)
-    <= walls.sum(wall => if blocks(wall, ray) { wall.loss } else { 0 })
+    <= loss_along(ray, pieces)
+    <= pieces.sum(piece => if blocks(piece, ray) { piece.loss } else { 0 })
 
-  touches_add_up(walls, ray)
+  touches_add_up(pieces, ray)
 }
 
 // No wall lets a signal through the others more easily. So whatever a ray is shown to pay for some
 // of a plan's walls, it pays at least that much in the whole plan.
-pub proof fn more_walls_never_cost_less(fewer: [Wall], more: [Wall], ray: Segment) {
-  require fewer.size <= max_walls, more.size <= max_walls, every wall in fewer { more.has(wall) }
+pub proof fn more_walls_never_cost_less(fewer: [Piece], more: [Piece], ray: Segment) {
+  require fewer.size <= max_pieces,
+    more.size <= max_pieces,
+    every piece in fewer { more.has(piece) }
   claim loss_along(ray, fewer) <= loss_along(ray, more)
 
   more_touches_no_less_loss(fewer, more, ray)
 }
 
-proof fn touches_add_up(walls: [Wall], ray: Segment) {
-  claim walls.filter_map(wall => wall.touch(ray)).sum(touch => touch.loss)
-    == walls.sum(wall => if blocks(wall, ray) { wall.loss } else { 0 })
+proof fn touches_add_up(pieces: [Piece], ray: Segment) {
+  claim pieces.filter_map(piece => piece.touch(ray)).sum(touch => touch.loss)
+    == pieces.sum(piece => if blocks(piece, ray) { piece.loss } else { 0 })
 
-  if walls.last() is some(last) { touches_add_up(walls[..walls.size - 1], ray) }
+  if pieces.last() is some(last) { touches_add_up(pieces[..pieces.size - 1], ray) }
 }
 
 // The line ends at the corner, or goes through it.
@@ -61,49 +68,55 @@ pub spec fn is_near(corner: Point, ray: Segment, share: Int, whole: Int) -> Bool
 }
 
 // Walls that were meant to meet at one point of a ray cost it as much as one of them, even if
-// rounding has given each a corner of its own. That's the greatest loss among those that the ray
-// doesn't start on, end on or run along.
+// rounding has given each a corner of its own. By the next lemma, that's the greatest loss among
+// those that the ray doesn't start on, end on or run along.
 pub proof fn a_corner_is_one_crossing(
-  walls: [Wall],
+  pieces: [Piece],
   corners: [Point],
   ray: Segment,
   share: Int,
   whole: Int,
 ) {
-  require corners.size == walls.size <= max_walls
-  require every i, wall in walls {
-    meets(wall.line, corners[i]) and is_near(corners[i], ray, share, whole)
+  require corners.size == pieces.size <= max_pieces
+  require every i, piece in pieces {
+    meets(piece.line, corners[i]) and is_near(corners[i], ray, share, whole)
   }
 
-  spec loss = loss_along(ray, walls)
-  claim loss == 0 or any wall in walls { wall.loss == loss }
-  claim every wall in walls {
-    is_along = ray.side(wall.line.from) == :on and ray.side(wall.line.to) == :on
-    if wall.stretch is none and wall.line.separates(ray.from, ray.to) and not is_along {
-      wall.loss <= loss
-    }
-  }
+  spec loss = loss_along(ray, pieces)
+  claim loss == 0 or any piece in pieces { piece.loss == loss }
 
   spec at = ray.extent() * share
-  prove every i in 0..walls.size {
-    if walls[i].touch(ray) is some(touch) {
-      touch.start * whole <= at <= touch.end * whole and touch.loss == walls[i].loss
+  prove every i in 0..pieces.size {
+    if pieces[i].touch(ray) is some(touch) {
+      touch.start * whole <= at <= touch.end * whole and touch.loss == pieces[i].loss
     }
   } by {
-    touches_its_corner(walls[i], corners[i], ray, share, whole)
+    touches_its_corner(pieces[i], corners[i], ray, share, whole)
   }
 
-  prove every i in 0..walls.size {
-    ray.side(walls[i].line.from) == :on
-      or ray.side(walls[i].line.from) != ray.side(walls[i].line.to)
-  } by {
-    near_is_on(corners[i], ray, share, whole)
-    if is_joint(walls[i].line, corners[i]) { joint_is_between(walls[i].line, corners[i], ray) }
+  spec touches = pieces.filter_map(piece => piece.touch(ray))
+  if pieces.size > 0 { common_point_meets(touches, at, whole) }
+}
+
+pub proof fn a_corner_is_never_free(
+  pieces: [Piece],
+  wall: Wall,
+  corner: Point,
+  ray: Segment,
+  at: Fraction,
+) {
+  require pieces.size <= max_pieces, pieces.has(wall.uncut())
+  require meets(wall.line, corner), is_near(corner, ray, at.share, at.whole)
+
+  spec is_along = ray.side(wall.line.from) == :on and ray.side(wall.line.to) == :on
+  claim if wall.line.separates(ray.from, ray.to) and not is_along {
+    wall.loss <= loss_along(ray, pieces)
   }
 
-  only_walls_in_the_way_count(walls, ray)
-  spec touches = walls.filter_map(wall => wall.touch(ray))
-  if walls.size > 0 { common_point_meets(touches, at, whole) }
+  near_is_on(corner, ray, at.share, at.whole)
+  if is_joint(wall.line, corner) { joint_is_between(wall.line, corner, ray) }
+  an_uncut_wall_blocks_as_drawn(wall, ray)
+  only_walls_in_the_way_count(pieces, ray)
 }
 
 proof fn common_point_meets(touches: [Touch], at: Int, whole: Int) {
@@ -134,18 +147,18 @@ proof fn near_is_on(corner: Point, ray: Segment, share: Int, whole: Int) {
   near_line(ray, corner, ray, share, whole)
 }
 
-proof fn touches_its_corner(wall: Wall, corner: Point, ray: Segment, share: Int, whole: Int) {
-  require meets(wall.line, corner), is_near(corner, ray, share, whole)
-  claim if wall.touch(ray) is some(touch) {
+proof fn touches_its_corner(piece: Piece, corner: Point, ray: Segment, share: Int, whole: Int) {
+  require meets(piece.line, corner), is_near(corner, ray, share, whole)
+  claim if piece.touch(ray) is some(touch) {
     touch.start * whole <= ray.extent() * share <= touch.end * whole
   }
 
-  near_line(wall.line, corner, ray, share, whole)
-  touch_is_its_span(wall, ray)
-  prove wall.line.offset(corner) == 0
-  if wall.touch(ray) is some(touch) {
-    offset_in_measures(wall.line, ray, share, whole)
-    span_has_point(touch, measures(wall.line, ray), ray.extent(), share, whole)
+  near_line(piece.line, corner, ray, share, whole)
+  touch_is_its_span(piece, ray)
+  prove piece.line.offset(corner) == 0
+  if piece.touch(ray) is some(touch) {
+    offset_in_measures(piece.line, ray, share, whole)
+    span_has_point(touch, measures(piece.line, ray), ray.extent(), share, whole)
   }
 }
 

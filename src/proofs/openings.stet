@@ -4,11 +4,11 @@ spec fn is_by_any(at: Int, line: Segment, walls: [Wall]) -> Bool {
   any wall in walls { overlaps.runs_by(wall.line, at, line) }
 }
 
-spec fn stands_at(piece: Wall, at: Int) -> Bool {
+spec fn stands_at(piece: Piece, at: Int) -> Bool {
   if piece.stretch is some(own) { own.has(at, 0) }
 }
 
-spec fn avoids(piece: Wall, gap: Stretch) -> Bool {
+spec fn avoids(piece: Piece, gap: Stretch) -> Bool {
   piece.stretch is some(own) and own.end <= piece.line.extent() and stretches.are_apart(own, gap)
 }
 
@@ -19,14 +19,14 @@ spec fn is_opened(stretch: Stretch, line: Segment, openings: [Opening]) -> Bool 
 }
 
 // The piece is an opening that's been moved onto the line.
-spec fn is_drawn(piece: Wall, line: Segment, openings: [Opening]) -> Bool {
+spec fn is_drawn(piece: Piece, line: Segment, openings: [Opening]) -> Bool {
   piece.line == line and piece.stretch is some(own) and any opening in openings {
     piece.loss == opening.loss and alignments.is_by(own, opening.line, line)
   }
 }
 
 // If the opening is along the line, the pieces have the whole of it, with its own loss.
-spec fn is_drawn_in(opening: Opening, line: Segment, pieces: [Wall]) -> Bool {
+spec fn is_drawn_in(opening: Opening, line: Segment, pieces: [Piece]) -> Bool {
   if alignments.is_along(opening.line, line) {
     any piece in pieces {
       piece.line == line
@@ -53,7 +53,7 @@ spec fn may_have_loss(wall: Wall, loss: Int, openings: [Opening]) -> Bool {
 }
 
 // The piece is a part of the wall that doesn't reach into any opening that's along it.
-spec fn is_left_of(piece: Wall, wall: Wall, openings: [Opening]) -> Bool {
+spec fn is_left_of(piece: Piece, wall: Wall, openings: [Opening]) -> Bool {
   piece.line == wall.line
     and may_have_loss(wall, piece.loss, openings)
     and every opening in openings {
@@ -65,7 +65,7 @@ spec fn is_left_of(piece: Wall, wall: Wall, openings: [Opening]) -> Bool {
     }
 }
 
-spec fn is_piece_of(piece: Wall, wall: Wall, openings: [Opening]) -> Bool {
+spec fn is_piece_of(piece: Piece, wall: Wall, openings: [Opening]) -> Bool {
   is_left_of(piece, wall, openings) or is_drawn(piece, wall.line, openings)
 }
 
@@ -84,12 +84,11 @@ spec fn is_by_a_gap(at: Int, line: Segment, openings: [Opening]) -> Bool {
   }
 }
 
-spec fn is_cut(wall: Wall, pieces: [Wall], openings: [Opening]) -> Bool {
-  (if is_unopened(wall, openings) { pieces.has(wall) })
+spec fn is_cut(wall: Wall, pieces: [Piece], openings: [Opening]) -> Bool {
+  (if is_unopened(wall, openings) { pieces.has(wall.uncut()) })
     and (every opening in openings { is_drawn_in(opening, wall.line, pieces) })
     and every at in 0..=wall.line.extent() {
-      not stands_at(wall, at)
-        or is_by_a_gap(at, wall.line, openings)
+      is_by_a_gap(at, wall.line, openings)
         or any piece in pieces { is_left_of(piece, wall, openings) and stands_at(piece, at) }
     }
 }
@@ -103,14 +102,14 @@ pub proof fn more_walls_never_open_more(
 ) {
   require every wall in fewer { more.has(wall) }
   claim if cut_into(fewer, openings) returns before and cut_into(more, openings) returns after {
-    if max(before.size, after.size) <= walls.max_walls {
+    if max(before.size, after.size) <= walls.max_pieces {
       walls.loss_along(ray, before) <= walls.loss_along(ray, after)
     }
   }
 
   if cut_into(fewer, openings) returns before and cut_into(more, openings) returns after {
     prove every piece in before { after.has(piece) }
-    if max(before.size, after.size) <= walls.max_walls {
+    if max(before.size, after.size) <= walls.max_pieces {
       walls.more_walls_never_cost_less(before, after, ray)
     }
   }

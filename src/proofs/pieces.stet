@@ -22,7 +22,7 @@ pub proof fn the_right_pieces_are_in_the_way(
   ray: Segment,
 ) {
   spec is_along = reaches(line, own.start, own.start, ray) and reaches(line, own.end, own.end, ray)
-  claim blocks(Wall { line, loss, stretch: own }, ray)
+  claim blocks(Piece { line, loss, stretch: own }, ray)
     == (is_in_the_way(line, ray) and reaches(line, own.start, own.end, ray) and not is_along)
 
   if is_in_the_way(line, ray) {

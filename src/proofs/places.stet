@@ -21,60 +21,60 @@ proof fn offset_in_measures(line: Segment, ray: Segment, share: Int, whole: Int)
   claim still_ahead(line, ray, share, whole) == sizes.before * (whole - share) - sizes.after * share
 }
 
-proof fn touch_has_point(wall: Wall, ray: Segment, share: Int, whole: Int) {
-  require passes(wall.line, ray, share, whole)
+proof fn touch_has_point(piece: Piece, ray: Segment, share: Int, whole: Int) {
+  require passes(piece.line, ray, share, whole)
   claim whole > 0
-  claim offset_along(wall.line, ray, share, whole).abs() <= wall.line.margin() * whole
-  claim if wall.touch(ray) is some(touch) {
+  claim offset_along(piece.line, ray, share, whole).abs() <= piece.line.margin() * whole
+  claim if piece.touch(ray) is some(touch) {
     touch.start * whole <= ray.extent() * share <= touch.end * whole
   }
 
   prove every at: Meeting {
-    if at.on_ray == share and at.whole == whole and are_close(wall.line, ray, at) {
-      offset_along(wall.line, ray, share, whole).abs() <= wall.line.margin() * whole
+    if at.on_ray == share and at.whole == whole and are_close(piece.line, ray, at) {
+      offset_along(piece.line, ray, share, whole).abs() <= piece.line.margin() * whole
     }
   } by {
-    close_is_within_margin(wall.line, ray, at)
+    close_is_within_margin(piece.line, ray, at)
   }
 
-  if wall.touch(ray) is some(touch) {
-    offset_in_measures(wall.line, ray, share, whole)
-    span_has_point(touch, measures(wall.line, ray), ray.extent(), share, whole)
+  if piece.touch(ray) is some(touch) {
+    offset_in_measures(piece.line, ray, share, whole)
+    span_has_point(touch, measures(piece.line, ray), ray.extent(), share, whole)
   }
 }
 
 // Whatever else is in the plan, the walls of a corner add no more than the greatest of their
 // losses.
 pub proof fn a_corner_adds_one_crossing(
-  others: [Wall],
-  corner: [Wall],
+  others: [Piece],
+  corner: [Piece],
   ray: Segment,
   share: Int,
   whole: Int,
   greatest: Loss,
 ) {
-  require others.size + corner.size <= max_walls
-  require every wall in corner {
-    passes(wall.line, ray, share, whole) and wall.loss <= greatest
+  require others.size + corner.size <= max_pieces
+  require every piece in corner {
+    passes(piece.line, ray, share, whole) and piece.loss <= greatest
   }
 
   claim loss_along(ray, others + corner) <= loss_along(ray, others) + greatest
 
-  spec touches = corner.filter_map(wall => wall.touch(ray))
-  spec rest = others.filter_map(wall => wall.touch(ray))
-  prove every wall in corner {
+  spec touches = corner.filter_map(piece => piece.touch(ray))
+  spec rest = others.filter_map(piece => piece.touch(ray))
+  prove every piece in corner {
     whole > 0
-      and wall.touch(ray) returns _
-      and if wall.touch(ray) is some(touch) {
+      and piece.touch(ray) returns _
+      and if piece.touch(ray) is some(touch) {
         touch.start * whole <= ray.extent() * share <= touch.end * whole and touch.loss <= greatest
       }
   } by {
-    touch_has_point(wall, ray, share, whole)
+    touch_has_point(piece, ray, share, whole)
   }
 
   if corner.size > 0 { common_point_meets(touches, ray.extent() * share, whole) }
   crossings.one_crossing(touches)
-  prove (others + corner).filter_map(wall => wall.touch(ray)) == rest + touches
+  prove (others + corner).filter_map(piece => piece.touch(ray)) == rest + touches
   crossings.a_union_costs_no_more(rest + touches, rest, touches, Int.max_value())
 }
 
@@ -90,37 +90,39 @@ pub spec fn is_crossed_within(line: Segment, ray: Segment, span: crossings.Span)
     and still_ahead(line, ray, span.end, ray.extent()) < -clearance
 }
 
-pub spec fn is_met_at(wall: Wall, ray: Segment, place: Place) -> Bool {
-  blocks(wall, ray)
-    and passes(wall.line, ray, place.share, place.whole)
-    and is_crossed_within(wall.line, ray, place.span)
-    and wall.loss <= place.span.loss
+pub spec fn is_met_at(piece: Piece, ray: Segment, place: Place) -> Bool {
+  blocks(piece, ray)
+    and passes(piece.line, ray, place.share, place.whole)
+    and is_crossed_within(piece.line, ray, place.span)
+    and piece.loss <= place.span.loss
 }
 
 // If the ray meets its walls at separate places, it pays for each place once, at the greatest loss
 // there, however many walls share it.
-pub proof fn each_place_is_paid_once(walls: [Wall], ray: Segment, places: [Place]) {
-  require walls.size <= max_walls
+pub proof fn each_place_is_paid_once(pieces: [Piece], ray: Segment, places: [Place]) {
+  require pieces.size <= max_pieces
   require every j in 0..places.size {
     every i in 0..j { places[i].span.end < places[j].span.start }
   }
 
-  require every wall in walls {
-    if blocks(wall, ray) {
-      any place in places { is_met_at(wall, ray, place) }
+  require every piece in pieces {
+    if blocks(piece, ray) {
+      any place in places { is_met_at(piece, ray, place) }
     }
   }
 
   require every place in places {
-    any wall in walls { is_met_at(wall, ray, place) and wall.loss == place.span.loss }
+    any piece in pieces {
+      is_met_at(piece, ray, place) and piece.loss == place.span.loss
+    }
   }
 
-  claim loss_along(ray, walls) == places.sum(place => place.span.loss)
+  claim loss_along(ray, pieces) == places.sum(place => place.span.loss)
 
-  spec touches = walls.filter_map(wall => wall.touch(ray))
+  spec touches = pieces.filter_map(piece => piece.touch(ray))
   spec spans = places.map(place => place.span)
-  touches_find_places(walls, ray, places)
-  places_find_touches(walls, ray, places)
+  touches_find_places(pieces, ray, places)
+  places_find_touches(pieces, ray, places)
   prove every i in 0..places.size { crossings.is_one_crossing(touches, spans[i]) } by {
     place_is_one_crossing(touches, ray.extent(), places, i)
   }
@@ -135,7 +137,7 @@ pub proof fn an_example_has_places() {
   spec up = upright(3_000_050, 80, 1_000_000, 3)
   spec down = upright(2_999_950, -80, -1_000_000, 10)
   spec later = upright(3_010_000, -1_000_000, 1_000_000, 4)
-  claim loss_along(ray, [up, later, down]) == 14
+  claim loss_along(ray, [up.uncut(), later.uncut(), down.uncut()]) == 14
 
   spec corner = Place {
     share: 300,
@@ -157,7 +159,7 @@ pub proof fn an_example_has_places() {
   a_centimeter_is_enough(up.line, ray, corner)
   a_centimeter_is_enough(down.line, ray, corner)
   a_centimeter_is_enough(later.line, ray, alone)
-  each_place_is_paid_once([up, later, down], ray, [corner, alone])
+  each_place_is_paid_once([up.uncut(), later.uncut(), down.uncut()], ray, [corner, alone])
 }
 
 spec fn upright(
@@ -176,18 +178,18 @@ spec fn is_touch_at(touch: Touch, extent: Int, place: Place) -> Bool {
     and touch.loss <= place.span.loss
 }
 
-proof fn met_means_touched(wall: Wall, ray: Segment, place: Place) {
-  require is_met_at(wall, ray, place)
-  claim wall.touch(ray) returns _
-  claim wall.touch(ray) is some(touch)
+proof fn met_means_touched(piece: Piece, ray: Segment, place: Place) {
+  require is_met_at(piece, ray, place)
+  claim piece.touch(ray) returns _
+  claim piece.touch(ray) is some(touch)
     and is_touch_at(touch, ray.extent(), place)
-    and touch.loss == wall.loss
+    and touch.loss == piece.loss
 
-  touch_has_point(wall, ray, place.share, place.whole)
-  if wall.touch(ray) is some(touch) {
-    offset_in_measures(wall.line, ray, place.span.start, ray.extent())
-    offset_in_measures(wall.line, ray, place.span.end, ray.extent())
-    span_is_inside(touch, measures(wall.line, ray), ray.extent(), place.span)
+  touch_has_point(piece, ray, place.share, place.whole)
+  if piece.touch(ray) is some(touch) {
+    offset_in_measures(piece.line, ray, place.span.start, ray.extent())
+    offset_in_measures(piece.line, ray, place.span.end, ray.extent())
+    span_is_inside(touch, measures(piece.line, ray), ray.extent(), place.span)
   }
 }
 
@@ -198,34 +200,36 @@ proof fn span_is_inside(touch: Touch, line: Measures, extent: Int, span: crossin
   claim crossings.is_inside(touch, span)
 }
 
-proof fn touches_find_places(walls: [Wall], ray: Segment, places: [Place]) {
-  require every wall in walls {
-    if blocks(wall, ray) {
-      any place in places { is_met_at(wall, ray, place) }
+proof fn touches_find_places(pieces: [Piece], ray: Segment, places: [Place]) {
+  require every piece in pieces {
+    if blocks(piece, ray) {
+      any place in places { is_met_at(piece, ray, place) }
     }
   }
 
-  claim every touch in walls.filter_map(wall => wall.touch(ray)) {
+  claim every touch in pieces.filter_map(piece => piece.touch(ray)) {
     any place in places { is_touch_at(touch, ray.extent(), place) }
   }
 
-  prove every wall in walls {
-    if wall.touch(ray) is some(touch) {
+  prove every piece in pieces {
+    if piece.touch(ray) is some(touch) {
       any place in places { is_touch_at(touch, ray.extent(), place) }
     }
   } by {
-    if places.first_where(place => is_met_at(wall, ray, place)) is some(place) {
-      met_means_touched(wall, ray, place)
+    if places.first_where(place => is_met_at(piece, ray, place)) is some(place) {
+      met_means_touched(piece, ray, place)
     }
   }
 }
 
-proof fn places_find_touches(walls: [Wall], ray: Segment, places: [Place]) {
+proof fn places_find_touches(pieces: [Piece], ray: Segment, places: [Place]) {
   require every place in places {
-    any wall in walls { is_met_at(wall, ray, place) and wall.loss == place.span.loss }
+    any piece in pieces {
+      is_met_at(piece, ray, place) and piece.loss == place.span.loss
+    }
   }
 
-  spec touches = walls.filter_map(wall => wall.touch(ray))
+  spec touches = pieces.filter_map(piece => piece.touch(ray))
   claim every place in places {
     any touch in touches {
       crossings.is_inside(touch, place.span) and touch.loss == place.span.loss
@@ -237,9 +241,9 @@ proof fn places_find_touches(walls: [Wall], ray: Segment, places: [Place]) {
       crossings.is_inside(touch, place.span) and touch.loss == place.span.loss
     }
   } by {
-    if walls.first_where(wall => is_met_at(wall, ray, place) and wall.loss == place.span.loss)
-        is some(wall) {
-      met_means_touched(wall, ray, place)
+    if pieces.first_where(piece => is_met_at(piece, ray, place) and piece.loss == place.span.loss)
+        is some(piece) {
+      met_means_touched(piece, ray, place)
     }
   }
 }
@@ -284,7 +288,7 @@ pub proof fn a_centimeter_is_enough(line: Segment, ray: Segment, place: Place) {
   require is_steep(line, ray), has_room(place, ray.extent())
   claim is_crossed_within(line, ray, place.span)
 
-  touch_has_point(Wall { line, loss: 0 }, ray, place.share, place.whole)
+  touch_has_point(Wall { line, loss: 0 }.uncut(), ray, place.share, place.whole)
   offset_in_measures(line, ray, place.share, place.whole)
   steep_is_quickly_crossed(line, ray)
   room_clears_margin(measures(line, ray), ray.extent(), place)

@@ -16,9 +16,10 @@ pub spec fn can_be_mapped(plan: Plan) -> Bool {
 
 // The plans differ only in their walls, and each signal at the spot can be worked out in both.
 pub spec fn are_comparable(plan: Plan, other: Plan, spot: Point) -> Bool {
-  identical(other, Plan { ..plan, walls: other.walls }) and every transmitter in plan.transmitters {
-    plan.signal(transmitter, spot) returns _ and other.signal(transmitter, spot) returns _
-  }
+  identical(other, Plan { ..plan, pieces: other.pieces })
+    and every transmitter in plan.transmitters {
+      plan.signal(transmitter, spot) returns _ and other.signal(transmitter, spot) returns _
+    }
 }
 
 pub spec fn have_same_signals(plan: Plan, other: Plan, spot: Point) -> Bool {
@@ -29,15 +30,15 @@ pub spec fn have_same_signals(plan: Plan, other: Plan, spot: Point) -> Bool {
 
 // By the next two lemmas, a plan is alike with its walls reordered or redrawn.
 pub spec fn are_alike(plan: Plan, other: Plan) -> Bool {
-  identical(other, Plan { ..plan, walls: other.walls })
+  identical(other, Plan { ..plan, pieces: other.pieces })
     and every spot in 0..plan.grid.size() { have_same_signals(plan, other, plan.grid.spot(spot)) }
 }
 
 // Reordering the walls, or listing one twice, changes no spot's ratio.
 pub proof fn wall_order_is_ignored(plan: Plan, other: Plan, spot: Point) {
   require are_comparable(plan, other, spot)
-  require every wall in plan.walls { other.walls.has(wall) }
-  require every wall in other.walls { plan.walls.has(wall) }
+  require every piece in plan.pieces { other.pieces.has(piece) }
+  require every piece in other.pieces { plan.pieces.has(piece) }
   claim if plan.ratio_at(spot) returns before and other.ratio_at(spot) returns after {
     identical(before, after)
   }
@@ -47,13 +48,13 @@ pub proof fn wall_order_is_ignored(plan: Plan, other: Plan, spot: Point) {
   prove every transmitter in plan.transmitters {
     plan.signal(transmitter, spot) == other.signal(transmitter, spot)
   } by {
-    walls.order_is_ignored(plan.walls, other.walls, Segment { from: transmitter.spot, to: spot })
+    walls.order_is_ignored(plan.pieces, other.pieces, Segment { from: transmitter.spot, to: spot })
   }
 }
 
 // Redrawing a wall as two joined sections changes no spot's ratio.
 pub proof fn redrawing_is_ignored(plan: Plan, other: Plan, cut: walls.Cut, spot: Point) {
-  require are_comparable(plan, other, spot), walls.is_redrawn(plan.walls, other.walls, cut)
+  require are_comparable(plan, other, spot), walls.is_redrawn(plan.pieces, other.pieces, cut)
   claim if plan.ratio_at(spot) returns before and other.ratio_at(spot) returns after {
     identical(before, after)
   }
@@ -63,7 +64,7 @@ pub proof fn redrawing_is_ignored(plan: Plan, other: Plan, cut: walls.Cut, spot:
   prove every transmitter in plan.transmitters {
     plan.signal(transmitter, spot) == other.signal(transmitter, spot)
   } by {
-    walls.cutting_is_ignored(plan.walls, other.walls, cut, Segment {
+    walls.cutting_is_ignored(plan.pieces, other.pieces, cut, Segment {
       from: transmitter.spot,
       to: spot,
     })

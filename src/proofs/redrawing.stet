@@ -1,23 +1,23 @@
 // Reordering walls, and redrawing one as two sections, which are walls in their own right.
 part of walls
 
-spec fn touches_no_more(a: [Wall], b: [Wall], ray: Segment) -> Bool {
-  every wall in a {
-    wall.touch(ray) is none or any other in b { other.touch(ray) == wall.touch(ray) }
+spec fn touches_no_more(a: [Piece], b: [Piece], ray: Segment) -> Bool {
+  every piece in a {
+    piece.touch(ray) is none or any other in b { other.touch(ray) == piece.touch(ray) }
   }
 }
 
-proof fn more_touches_no_less_loss(a: [Wall], b: [Wall], ray: Segment) {
-  require a.size <= max_walls, b.size <= max_walls, touches_no_more(a, b, ray)
+proof fn more_touches_no_less_loss(a: [Piece], b: [Piece], ray: Segment) {
+  require a.size <= max_pieces, b.size <= max_pieces, touches_no_more(a, b, ray)
   claim loss_along(ray, a) <= loss_along(ray, b)
 
-  spec fewer = a.filter_map(wall => wall.touch(ray))
-  spec more = b.filter_map(wall => wall.touch(ray))
+  spec fewer = a.filter_map(piece => piece.touch(ray))
+  spec more = b.filter_map(piece => piece.touch(ray))
   crossings.more_never_costs_less(fewer, Int.max_value(), more, Int.max_value())
 }
 
-proof fn same_touches_same_loss(a: [Wall], b: [Wall], ray: Segment) {
-  require a.size <= max_walls, b.size <= max_walls
+proof fn same_touches_same_loss(a: [Piece], b: [Piece], ray: Segment) {
+  require a.size <= max_pieces, b.size <= max_pieces
   require touches_no_more(a, b, ray), touches_no_more(b, a, ray)
   claim loss_along(ray, a) == loss_along(ray, b)
 
@@ -25,9 +25,9 @@ proof fn same_touches_same_loss(a: [Wall], b: [Wall], ray: Segment) {
   more_touches_no_less_loss(b, a, ray)  // Each list has all the touches of the other.
 }
 
-pub proof fn order_is_ignored(a: [Wall], b: [Wall], ray: Segment) {
-  require a.size <= max_walls, b.size <= max_walls
-  require every wall in a { b.has(wall) }, every wall in b { a.has(wall) }
+pub proof fn order_is_ignored(a: [Piece], b: [Piece], ray: Segment) {
+  require a.size <= max_pieces, b.size <= max_pieces
+  require every piece in a { b.has(piece) }, every piece in b { a.has(piece) }
   claim loss_along(ray, a) == loss_along(ray, b)
 
   same_touches_same_loss(a, b, ray)
@@ -100,8 +100,10 @@ spec fn is_span(touch: Touch, line: Measures, extent: Int) -> Bool {
     and (touch.end - 1) * across < (line.before + line.margin) * extent <= touch.end * across
 }
 
-proof fn touch_is_its_span(wall: Wall, ray: Segment) {
-  claim if wall.touch(ray) is some(touch) { is_span(touch, measures(wall.line, ray), ray.extent()) }
+proof fn touch_is_its_span(piece: Piece, ray: Segment) {
+  claim if piece.touch(ray) is some(touch) {
+    is_span(touch, measures(piece.line, ray), ray.extent())
+  }
 }
 
 proof fn scale_keeps_size(a: Int, b: Int, m: Int, n: Int) {
@@ -175,15 +177,15 @@ proof fn section_has_the_same_span(section: Wall, wall: Wall, ray: Segment) {
   require is_share(section.line, wall.line, section.line.extent(), wall.line.extent())
   require wall.line.offset(section.line.from) == 0
   claim section.line.separates(ray.from, ray.to) == wall.line.separates(ray.from, ray.to)
-  claim if section.touch(ray) is some(a) and wall.touch(ray) is some(b) {
+  claim if section.uncut().touch(ray) is some(a) and wall.uncut().touch(ray) is some(b) {
     a.start == b.start and a.end == b.end
   }
 
   section_is_to_scale(section.line, wall.line, ray.from)
   section_is_to_scale(section.line, wall.line, ray.to)
-  touch_is_its_span(section, ray)
-  touch_is_its_span(wall, ray)
-  if section.touch(ray) is some(a) and wall.touch(ray) is some(b) {
+  touch_is_its_span(section.uncut(), ray)
+  touch_is_its_span(wall.uncut(), ray)
+  if section.uncut().touch(ray) is some(a) and wall.uncut().touch(ray) is some(b) {
     spec m = wall.line.extent()
     spec n = section.line.extent()
     scale_keeps_size(section.line.offset(ray.from), wall.line.offset(ray.from), m, n)
@@ -234,10 +236,10 @@ proof fn sections_touch_as_the_whole(
   joint: Point,
   ray: Segment,
 ) {
-  require wall.stretch is none, is_joint(wall.line, joint)
+  require is_joint(wall.line, joint)
   require first == Wall { ..wall, line: Segment { from: wall.line.from, to: joint } }
   require second == Wall { ..wall, line: Segment { from: joint, to: wall.line.to } }
-  claim are_shared(wall.touch(ray), first.touch(ray), second.touch(ray))
+  claim are_shared(wall.uncut().touch(ray), first.uncut().touch(ray), second.uncut().touch(ray))
 
   joint_makes_shares(wall.line, joint)
   joint_is_between(wall.line, joint, ray)
@@ -246,8 +248,8 @@ proof fn sections_touch_as_the_whole(
 }
 
 proof fn direction_is_ignored(wall: Wall, other: Wall, ray: Segment) {
-  require other.stretch is none, is_drawn(wall, other.line.from, other.line.to, other.loss)
-  claim wall.touch(ray) == other.touch(ray)
+  require is_drawn(wall, other.line.from, other.line.to, other.loss)
+  claim wall.uncut().touch(ray) == other.uncut().touch(ray)
 
   if wall.line != other.line {
     // Turning a line round only changes the sign of its offsets.
@@ -255,31 +257,31 @@ proof fn direction_is_ignored(wall: Wall, other: Wall, ray: Segment) {
   }
 }
 
-// The wall is whole, and runs between these points, in either direction.
+// The wall runs between these points, in either direction.
 pub spec fn is_drawn(wall: Wall, a: Point, b: Point, loss: Int) -> Bool {
   wall.loss == loss
-    and wall.stretch is none
     and (wall.line == Segment { from: a, to: b } or wall.line == Segment { from: b, to: a })
 }
 
 // One wall, redrawn as two joined sections.
 pub data Cut { whole: Wall, joint: Point, first: Wall, second: Wall }
 
-// `after` has the cut's sections in place of its whole, and the same other walls in any order.
-pub spec fn is_redrawn(before: [Wall], after: [Wall], cut: Cut) -> Bool {
-  cut.whole.stretch is none
-    and is_joint(cut.whole.line, cut.joint)
+// `after` has the cut's sections in place of its whole, and the same other pieces in any order.
+pub spec fn is_redrawn(before: [Piece], after: [Piece], cut: Cut) -> Bool {
+  is_joint(cut.whole.line, cut.joint)
     and is_drawn(cut.first, cut.whole.line.from, cut.joint, cut.whole.loss)
     and is_drawn(cut.second, cut.joint, cut.whole.line.to, cut.whole.loss)
-    and before.has(cut.whole)
-    and after.has(cut.first)
-    and after.has(cut.second)
-    and (every wall in before { wall == cut.whole or after.has(wall) })
-    and (every wall in after { wall == cut.first or wall == cut.second or before.has(wall) })
+    and before.has(cut.whole.uncut())
+    and after.has(cut.first.uncut())
+    and after.has(cut.second.uncut())
+    and (every piece in before { piece == cut.whole.uncut() or after.has(piece) })
+    and (every piece in after {
+      piece == cut.first.uncut() or piece == cut.second.uncut() or before.has(piece)
+    })
 }
 
-pub proof fn cutting_is_ignored(before: [Wall], after: [Wall], cut: Cut, ray: Segment) {
-  require before.size <= max_walls, after.size <= max_walls, is_redrawn(before, after, cut)
+pub proof fn cutting_is_ignored(before: [Piece], after: [Piece], cut: Cut, ray: Segment) {
+  require before.size <= max_pieces, after.size <= max_pieces, is_redrawn(before, after, cut)
   claim loss_along(ray, before) == loss_along(ray, after)
 
   spec first = Wall { ..cut.whole, line: Segment { from: cut.whole.line.from, to: cut.joint } }
@@ -295,11 +297,18 @@ pub proof fn cutting_is_ignored(before: [Wall], after: [Wall], cut: Cut, ray: Se
   same_touches_same_loss(before, after, ray)
 }
 
-proof fn sections_stand_in(before: [Wall], after: [Wall], cut: Cut, ray: Segment) {
-  require before.has(cut.whole), after.has(cut.first), after.has(cut.second)
-  require every wall in before { wall == cut.whole or after.has(wall) }
-  require every wall in after { wall == cut.first or wall == cut.second or before.has(wall) }
-  require are_shared(cut.whole.touch(ray), cut.first.touch(ray), cut.second.touch(ray))
+proof fn sections_stand_in(before: [Piece], after: [Piece], cut: Cut, ray: Segment) {
+  require before.has(cut.whole.uncut()), after.has(cut.first.uncut()), after.has(cut.second.uncut())
+  require every piece in before { piece == cut.whole.uncut() or after.has(piece) }
+  require every piece in after {
+    piece == cut.first.uncut() or piece == cut.second.uncut() or before.has(piece)
+  }
+
+  require are_shared(
+    cut.whole.uncut().touch(ray),
+    cut.first.uncut().touch(ray),
+    cut.second.uncut().touch(ray),
+  )
   claim touches_no_more(before, after, ray)
   claim touches_no_more(after, before, ray)
 }
