@@ -21,7 +21,7 @@ pub data Alignment {
 }
 
 // A quick test that settles most pairs, since nothing that's a millimeter away is within reach.
-fn are_far_apart(a: Segment, b: Segment) -> Bool {
+pub fn are_far_apart(a: Segment, b: Segment) -> Bool {
   min(a.from.x, a.to.x) > max(b.from.x, b.to.x) + 1000
     or min(b.from.x, b.to.x) > max(a.from.x, a.to.x) + 1000
     or min(a.from.y, a.to.y) > max(b.from.y, b.to.y) + 1000

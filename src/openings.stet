@@ -46,38 +46,60 @@ pub fn is_along_a_wall(line: Segment, walls: [Wall]) -> Bool {
   false
 }
 
-// What's left of the wall, and its openings. Openings that overlap are all drawn, and a ray pays
-// once for them, as for a wall that's drawn twice.
+fn gaps_in(wall: Segment, openings: [Opening]) -> List<Stretch> {
+  claim every gap in result { is_opened(gap, wall, openings) }
+  claim every opening in openings { is_among(opening, wall, result) }
+
+  openings.filter_map(opening => {
+    alignment = try align(opening.line, wall)
+    if alignment.runs_along { alignment.near } else { none }
+  })
+}
+
+// An opening that makes no gap is drawn too, or making a wall longer could take away its steel
+// door. So are all that overlap, and a ray pays once for them, as for a wall that's drawn twice.
+fn draw_on(wall: Segment, openings: [Opening]) -> List<Piece> {
+  claim every piece in result { is_drawn(piece, wall, openings) }
+  claim every opening in openings { is_drawn_in(opening, wall, result) }
+
+  openings.filter_map(opening => {
+    alignment = try align(opening.line, wall)
+    Piece { line: wall, loss: opening.loss, stretch: alignment.near }
+  })
+}
+
+// Rounded joints can turn a very short wall so far that it isn't parallel to its opening, and isn't
+// cut. So a wall that an opening surrounds costs no more than that opening.
+fn lowered_loss(wall: Wall, openings: [Opening]) -> Loss {
+  claim may_have_loss(wall, result, openings)
+  claim if is_unopened(wall, openings) { result == wall.loss }
+
+  around = openings.filter(opening => alignments.surrounds(opening.line, wall.line))
+  cheapest = around.min_by(opening => opening.loss) else return wall.loss
+  min(wall.loss, cheapest.loss)
+}
+
+// What's left of the wall, and its openings.
 fn pieces_of(wall: Wall, openings: [Opening]) -> List<Piece> {
   claim never panics
   claim terminates
   claim every piece in result { is_piece_of(piece, wall, openings) }
   claim is_cut(wall, result, openings)
 
-  var drawn = List<Piece>(), gaps = List<Stretch>(), loss = wall.loss
-  for index, opening in openings {
-    invariant may_have_loss(wall, loss, openings)
-    invariant if is_unopened(wall, openings) {
-      loss == wall.loss and gaps.is_empty() and drawn.is_empty()
-    }
+  nearby = openings.filter(opening => not alignments.are_far_apart(opening.line, wall.line))
+  prove every opening in openings { nearby.has(opening) or misses(opening, wall.line) }
 
-    invariant every gap in gaps { is_opened(gap, wall.line, openings) }
-    invariant every piece in drawn { is_drawn(piece, wall.line, openings) }
-    invariant every done in openings[..index] {
-      is_drawn_in(done, wall.line, drawn) and is_among(done, wall.line, gaps)
-    }
-
-    // Rounded joints can turn a very short wall so far that it isn't parallel to its opening.
-    if alignments.surrounds(opening.line, wall.line) { loss = min(loss, opening.loss) }
-
-    alignment = align(opening.line, wall.line) else continue
-    if alignment.runs_along { gaps.push(alignment.near) }
-
-    // It's drawn even with no gap, or making a wall longer could take away its steel door.
-    drawn.push(Piece { line: wall.line, loss: opening.loss, stretch: alignment.near })
-  }
-
-  what_is_left(Wall { ..wall, loss }, gaps) + drawn
+  loss = lowered_loss(wall, nearby)
+  gaps = gaps_in(wall.line, nearby)
+  left = what_is_left(Wall { ..wall, loss }, gaps)
+  drawn = draw_on(wall.line, nearby)
+  prove may_have_loss(wall, loss, openings)
+  prove every gap in gaps { is_opened(gap, wall.line, openings) }
+  prove every opening in openings { is_among(opening, wall.line, gaps) }
+  prove every piece in left { is_left_of(piece, wall, openings) }
+  prove every piece in drawn { is_drawn(piece, wall.line, openings) }
+  prove every opening in openings { is_drawn_in(opening, wall.line, drawn) }
+  left + drawn
 }
 
 fn what_is_left(wall: Wall, gaps: [Stretch]) -> List<Piece> {

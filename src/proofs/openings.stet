@@ -69,10 +69,12 @@ spec fn is_piece_of(piece: Piece, wall: Wall, openings: [Opening]) -> Bool {
   is_left_of(piece, wall, openings) or is_drawn(piece, wall.line, openings)
 }
 
+spec fn misses(opening: Opening, line: Segment) -> Bool {
+  align(opening.line, line) is none and not alignments.surrounds(opening.line, line)
+}
+
 spec fn is_unopened(wall: Wall, openings: [Opening]) -> Bool {
-  every opening in openings {
-    align(opening.line, wall.line) is none and not alignments.surrounds(opening.line, wall.line)
-  }
+  every opening in openings { misses(opening, wall.line) }
 }
 
 // The position is in an opening, or within a rounding error of one.
