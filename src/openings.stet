@@ -61,6 +61,7 @@ fn gaps_in(wall: Segment, openings: [Opening]) -> List<Stretch> {
 fn draw_on(wall: Segment, openings: [Opening]) -> List<Piece> {
   claim every piece in result { is_drawn(piece, wall, openings) }
   claim every opening in openings { is_drawn_in(opening, wall, result) }
+  claim every opening in openings { fills_its_gap(opening, wall, result) }
 
   openings.filter_map(opening => {
     alignment = try align(opening.line, wall)
@@ -85,6 +86,8 @@ fn pieces_of(wall: Wall, openings: [Opening]) -> List<Piece> {
   claim terminates
   claim every piece in result { is_piece_of(piece, wall, openings) }
   claim is_cut(wall, result, openings)
+  claim every opening in openings { fills_its_gap(opening, wall.line, result) }
+  claim has_no_hole(wall.line, result)
 
   nearby = openings.filter(opening => not alignments.are_far_apart(opening.line, wall.line))
   prove every opening in openings { nearby.has(opening) or misses(opening, wall.line) }
@@ -99,6 +102,11 @@ fn pieces_of(wall: Wall, openings: [Opening]) -> List<Piece> {
   prove every piece in left { is_left_of(piece, wall, openings) }
   prove every piece in drawn { is_drawn(piece, wall.line, openings) }
   prove every opening in openings { is_drawn_in(opening, wall.line, drawn) }
+  prove every opening in openings { fills_its_gap(opening, wall.line, drawn) }
+  prove every gap in gaps {
+    drawn.any(piece => piece.line == wall.line and piece.stretch == gap)
+  }
+
   left + drawn
 }
 
@@ -116,6 +124,11 @@ fn what_is_left(wall: Wall, gaps: [Stretch]) -> List<Piece> {
       or any gap in gaps { gap.has(at, position_error) }
   }
 
+  claim every at in 0..=wall.line.extent() - position_error {
+    (any piece in result { stands_in(piece, at, position_error) })
+      or any gap in gaps { gap.meets(at, position_error) }
+  }
+
   if gaps.is_empty() { return [wall.uncut()] }
   left = stretches.between(gaps, wall.line.extent(), wall.line.slack())
   left.map(stretch => Piece { line: wall.line, loss: wall.loss, stretch })
@@ -128,8 +141,16 @@ pub fn cut_into(walls: [Wall], openings: [Opening]) -> List<Piece> {
     any wall in walls { is_piece_of(piece, wall, openings) }
   }
 
-  // Other walls are left alone, no wall loses more than its openings, and those are all drawn.
+  // Other walls are left alone, and no wall loses more than its openings.
   claim every wall in walls { is_cut(wall, result, openings) }
+
+  // Whatever an opening cuts from a wall is drawn again, with that opening's loss.
+  claim every wall in walls {
+    every opening in openings { fills_its_gap(opening, wall.line, result) }
+  }
+
+  // However the openings lie, nothing wider than a rounding error is missing from any wall.
+  claim every wall in walls { has_no_hole(wall.line, result) }
 
   walls.flat_map(wall => pieces_of(wall, openings))
 }

@@ -8,6 +8,11 @@ spec fn stands_at(piece: Piece, at: Int) -> Bool {
   if piece.stretch is some(own) { own.has(at, 0) }
 }
 
+// Some of the piece is among the `width` positions that follow this one, or at it.
+spec fn stands_in(piece: Piece, at: Int, width: Int) -> Bool {
+  if piece.stretch is some(own) { own.meets(at, width) }
+}
+
 spec fn avoids(piece: Piece, gap: Stretch) -> Bool {
   piece.stretch is some(own) and own.end <= piece.line.extent() and stretches.are_apart(own, gap)
 }
@@ -93,6 +98,20 @@ spec fn is_cut(wall: Wall, pieces: [Piece], openings: [Opening]) -> Bool {
       is_by_a_gap(at, wall.line, openings)
         or any piece in pieces { is_left_of(piece, wall, openings) and stands_at(piece, at) }
     }
+}
+
+// By `is_cut`, these gaps are all that's taken from a wall. The opening may cover only a part of
+// the wall, or the wall only a part of the opening.
+spec fn fills_its_gap(opening: Opening, line: Segment, pieces: [Piece]) -> Bool {
+  if align(opening.line, line) is some(found) and found.runs_along {
+    pieces.has(Piece { line, loss: opening.loss, stretch: found.near })
+  }
+}
+
+spec fn has_no_hole(line: Segment, pieces: [Piece]) -> Bool {
+  every at in 0..=line.extent() - position_error {
+    any piece in pieces { piece.line == line and stands_in(piece, at, position_error) }
+  }
 }
 
 // Each wall is cut by itself, so adding one takes nothing from the others, and no ray pays less.
