@@ -11,6 +11,7 @@
 import ./alignments { align }
 import ./decibels { Loss }
 import ./geometry { Segment }
+import ./joints
 import ./overlaps { has_length, is_held, overlap }
 import ./proofs/distances { opening_reach, position_error }
 import ./stretches { Stretch }
@@ -22,7 +23,7 @@ part proofs/openings
 pub data Opening { line: Segment, loss: Loss }
 
 // Whether the whole line is on one wall. That may be drawn in sections, which have the same loss.
-pub fn is_along_a_wall(line: Segment, walls: [Wall]) -> Bool {
+fn is_along_a_wall(line: Segment, walls: [Wall]) -> Bool {
   claim if has_length(line) and any wall in walls { is_held(line, wall.line) } { result }
 
   // No part of an opening that's accepted is in the open air.
@@ -153,4 +154,27 @@ pub fn cut_into(walls: [Wall], openings: [Opening]) -> List<Piece> {
   claim every wall in walls { has_no_hole(wall.line, result) }
 
   walls.flat_map(wall => pieces_of(wall, openings))
+}
+
+// The first of the openings that doesn't lie along a wall.
+pub data Stray { index: Size }
+
+// The pieces that a plan's walls and openings come to.
+pub fn open_walls(drawn: [Wall], openings: [Opening]) -> List<Piece> {
+  claim if fails Stray(stray) { stray.index < openings.size }
+  claim if openings.is_empty() { succeeds and result == walls.uncut(drawn) }
+  claim if not openings.is_empty() {
+    whole = joints.join(drawn)
+    succeeds == openings.all(opening => is_along_a_wall(opening.line, whole))
+      and if succeeds { result == cut_into(whole, openings) }
+  }
+
+  if openings.is_empty() { return walls.uncut(drawn) }
+
+  joined = joints.join(drawn)
+  for index, opening in openings {
+    if not is_along_a_wall(opening.line, joined) { fail Stray { index } }
+  }
+
+  cut_into(joined, openings)
 }

@@ -3,7 +3,7 @@ import random
 import ./drawn_plans { Sketch, read_pieces }
 import ./geometry { Point }
 import ./lattices { Lattice, turned }
-import ./plan_file
+import ./mistakes { Mistake }
 import ./strokes { Stroke, bricks, model_loss, model_walls, place, random_openings, random_stroke }
 
 // What the ray pays, in decibels, as it goes north from (x, -1) to (x, 1).
@@ -136,10 +136,6 @@ test "an opening is accepted just when walls of one loss have all of its bricks"
     })
 
     lines = draw(edit rng, lattice, strokes, [opening]).lines()
-    if is_along {
-      _ = read_pieces(lines)
-    } else {
-      expect read_pieces(lines) fails plan_file.Mistake { .. }
-    }
+    if is_along { _ = read_pieces(lines) } else { expect read_pieces(lines) fails Mistake { .. } }
   }
 }

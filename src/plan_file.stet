@@ -1,17 +1,11 @@
 // Reads the text of a floor plan. README.md describes the format.
 import ./decibels { Level, Loss }
 import ./geometry { Coordinate, Point, Segment }
-import ./joints
+import ./mistakes { Mistake, mistake_on }
 import ./openings { Opening }
 import ./plans { Axis, Grid, Plan, Step, Transmitter }
 import ./radio { Channel, PathLoss }
 import ./walls { Piece, Wall, max_pieces }
-
-pub data Mistake { message: Text }
-
-fn mistake_on(line_number: Int, message: Str) -> Mistake {
-  Mistake { message: "line {line_number}: {message}" }
-}
 
 table Keyword | word: Str         | operands: Str {
   grid        | "grid"            | "X1 Y1 X2 Y2 STEP"
@@ -153,33 +147,14 @@ fn missing(keyword: Keyword) -> Mistake {
   Mistake { message: "the plan needs a line '{keyword.word} {keyword.operands}'" }
 }
 
-fn with_openings(drawn: [Wall], listed: [OpeningLine]) -> List<Piece> {
-  claim if listed.is_empty() { succeeds and result == walls.uncut(drawn) }
-  claim if not listed.is_empty() {
-    whole = joints.join(drawn)
-    succeeds == listed.all(one => openings.is_along_a_wall(one.opening.line, whole))
-      and if succeeds {
-        result == openings.cut_into(whole, listed.map(one => one.opening))
-      }
-  }
-
-  if listed.is_empty() { return walls.uncut(drawn) }
-
-  joined = joints.join(drawn)
-  for one in listed {
-    if not openings.is_along_a_wall(one.opening.line, joined) {
-      fail mistake_on(one.line_number, "the opening doesn't lie along a wall")
-    }
-  }
-
-  openings.cut_into(joined, listed.map(one => one.opening))
-}
-
 type PieceCount = Int where 0 <= it <= max_pieces
 
 // Only tests pass a limit, since a plan that reaches the real one takes tens of gigabytes.
 fn Draft.finish(take self, piece_limit: PieceCount = max_pieces) -> Plan {
-  pieces = with_openings(@walls, @openings)
+  pieces = openings.open_walls(@walls, @openings.map(one => one.opening)) catch stray {
+    fail mistake_on(@openings[stray.index].line_number, "the opening doesn't lie along a wall")
+  }
+
   grid = @grid else fail missing(:grid)
   noise = @noise else fail missing(:noise)
   at_one_meter = @at_one_meter else fail missing(:loss_at_1m)

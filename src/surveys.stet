@@ -3,7 +3,7 @@
 import parallel
 import ./coverage
 import ./decibels { Level, Received }
-import ./plan_file { Mistake }
+import ./mistakes { Mistake }
 import ./plans { Plan, Transmitter, can_be_mapped, is_retuned }
 import ./radio { Channel, Signal }
 

@@ -1,3 +1,5 @@
+import ./plan_file
+
 fn plan_with(grid: Str, transmitters: Int) -> Plan {
   lines = "transmitter 0 0 0 1 fixed\n".repeat(transmitters)
   plan_file.parse("grid {grid}\nnoise -90\nloss-at-1m 40\nloss-per-decade 20\n{lines}")
