@@ -1,7 +1,6 @@
 // The choices are judged by the report, which shares neither the survey nor the search.
 import random
-import ./drawn_plans { random_plan }
-import ./plan_file
+import ./drawn_plans { plan_of, random_plan }
 
 fn list_of(text: Str) -> ChannelList { ChannelList.read(text) else panic("the list is right") }
 
@@ -48,7 +47,7 @@ test "the most usable spots win, then the fewest changes, then the lowest channe
 test "with exactly 100,000 choices, they're all tried" {
   var text = "grid 0 0 8 0 2\nnoise -95\nloss-at-1m 40\nloss-per-decade 20\n"
   for at in 0..5 { text.add("transmitter {2 * at} 1 20 1\n") }
-  plan = plan_file.parse(text)
+  plan = plan_of(text)
   list = list_of("1,2,3,4,5,6,7,8,9,10")
   expect choose(plan, list) == [1, 2, 3, 4, 5]
   expect choose(plan, list, choice_limit: 99_999) != [1, 2, 3, 4, 5]
@@ -109,5 +108,5 @@ test "a long list takes little time, since spare channels are all alike" {
   text.add("transmitter 200 200 20 2 fixed\n")
   for at in 0..count { text.add("transmitter {90 * at} {at % 2 * 399} 20 2\n") }
   list = list_of(List.filled_by(channels, at => "{at + 1}").join(","))
-  expect choose(plan_file.parse(text), list).sorted() == List.filled_by(count + 1, at => at + 1)
+  expect choose(plan_of(text), list).sorted() == List.filled_by(count + 1, at => at + 1)
 }

@@ -1,4 +1,4 @@
-import ./plan_file
+import ./drawn_plans { plan_of }
 
 fn units(level: F64) -> Int {
   (level * 1e6).round().to_int() else panic("a level is finite")
@@ -39,7 +39,7 @@ test "a tied spot goes to the worst rounded ratio, and then to the first" {
 
 test "a floor that's larger than a batch has every spot counted once" {
   last = each(batch_size / 2 - 1, batch_size / 2, batch_size + 1)
-  plan = plan_file.parse(
+  plan = plan_of(
     "grid 0 0 {last} 1 1\nnoise -20\nloss-at-1m 0\nloss-per-decade 20\ntransmitter {last} 1 0 1"
   )
   counts = Counts { usable: 3, weak: 2 * (last + 1) - 3 }

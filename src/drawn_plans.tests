@@ -6,10 +6,12 @@ import ./plan_file
 import ./plans { Plan }
 import ./walls { Piece, Wall }
 
+pub fn plan_of(contents: [u8]) -> Plan { plan_file.parse(contents).plan }
+
 // The pieces of a plan that has these lines, and the least else that it needs.
 pub fn read_pieces(lines: [Text]) -> List<Piece> {
   start = "grid 0 0 0 0 1\nnoise 0\nloss-at-1m 0\nloss-per-decade 0\ntransmitter 0 0 0 1"
-  plan_file.parse("{start}\n{lines.join("\n")}").pieces
+  plan_of("{start}\n{lines.join("\n")}").pieces
 }
 
 pub data Sketch { walls: List<Wall>, openings: List<Opening> = [] }
@@ -45,5 +47,5 @@ pub fn random_plan(edit rng: random.Rng, transmitters: Int) -> Plan {
     text.add("wall {rng.below(9)} -1 {rng.below(9)} {rng.below(6)} {rng.below(12)}\n")
   }
 
-  plan_file.parse(text)
+  plan_of(text)
 }

@@ -6,6 +6,7 @@ import ./choosing
 import ./map_file
 import ./plan_file
 import ./report_file
+import ./rewriting { rewrite_channels }
 
 // Maps a floor plan's signal-to-interference ratio, in decibels, and prints it as CSV.
 //
@@ -47,7 +48,7 @@ fn print(what: Str, write: fn(fn([u8]) fails io.Error) fails io.Error) -> u8 {
 fn main() -> u8 {
   // No output is begun until the whole plan has been accepted.
   claim before map_file.write(_, _) { plan_file.parse returned _ }
-  claim before plan_file.with_channels(_, _, _) { plan_file.parse returned _ }
+  claim before rewrite_channels(_, _, _) { plan_file.parse returned _ }
   claim before report_file.write(_, _) { plan_file.parse returned _ }
 
   // A plan that's refused gets exit code 1 and a message.
@@ -56,7 +57,8 @@ fn main() -> u8 {
 
   options = cli.read<Options>("signal-map", reject_repeats: true) catch e { return cli.report(e) }
   input = read_input(options.plan) catch e { return report_error(2, "{e}") }
-  plan = plan_file.parse(input) catch mistake { return report_error(1, mistake.message) }
+  parsed = plan_file.parse(input) catch mistake { return report_error(1, mistake.message) }
+  plan = parsed.plan
   list = options.channels else {
     if options.report { return print("report", add => report_file.write(plan, add)) }
     return print("map", add => map_file.write(plan, add))
@@ -67,5 +69,5 @@ fn main() -> u8 {
     return print("report", add => report_file.write(plan.with_channels(chosen), add))
   }
 
-  print("plan", add => add(plan_file.with_channels(input, plan, chosen)))
+  print("plan", add => add(rewrite_channels(input, parsed, chosen)))
 }

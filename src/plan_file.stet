@@ -3,6 +3,7 @@ import ./decibels { Level, Loss }
 import ./geometry { Coordinate, Point, Segment }
 import ./mistakes { Mistake, mistake_on }
 import ./openings { Opening }
+import ./plan_lines
 import ./plans { Axis, Grid, Plan, Step, Transmitter }
 import ./radio { Channel, PathLoss }
 import ./walls { Piece, Wall, max_pieces }
@@ -79,6 +80,12 @@ fn grid_between(a: Point, b: Point, step: Step) -> Grid {
 // Its wall may come on a later line, so it can't be checked until they've all been read.
 data OpeningLine { opening: Opening, line_number: Int }
 
+// One of a line's words, of which the keyword is number 0.
+pub data WordPlace { line_number: Int, index: Size }
+
+// A plan, and where each of its transmitters' channels was read from.
+pub data Parsed { plan: Plan, channel_words: List<WordPlace> }
+
 // What the lines so far have said.
 type Draft {
   grid: Grid? = none,
@@ -87,6 +94,7 @@ type Draft {
   at_one_meter: Loss? = none,
   per_decade: Loss? = none,
   transmitters: List<Transmitter> = [],
+  channel_words: List<WordPlace> = [],
   walls: List<Wall> = [],
   openings: List<OpeningLine> = [],
 }
@@ -116,6 +124,8 @@ fn Draft.add(edit self, keyword: Keyword, operands: [Str], line_number: Int) {
         channel: read_channel(channel),
         is_fixed: operands.size == 5,
       })
+
+      @channel_words.push(WordPlace { line_number, index: 4 })
     }
     (:wall, [x1, y1, x2, y2, loss]) => {
       @walls.push(Wall { line: read_segment(x1, y1, x2, y2), loss: read_loss(loss) })
@@ -132,8 +142,8 @@ fn Draft.add(edit self, keyword: Keyword, operands: [Str], line_number: Int) {
   }
 }
 
-fn Draft.add_line(edit self, line: Str, line_number: Int) {
-  words = line.cut('#').0.words().list()
+fn Draft.add_line(edit self, item: Str, line_number: Int) {
+  words = item.words().list()
   first = words.first() else return
   keyword = Keyword.all.first_where(known => known.word == first) else {
     choices = Keyword.all.map(known => known.word).join(", ")
@@ -150,7 +160,7 @@ fn missing(keyword: Keyword) -> Mistake {
 type PieceCount = Int where 0 <= it <= max_pieces
 
 // Only tests pass a limit, since a plan that reaches the real one takes tens of gigabytes.
-fn Draft.finish(take self, piece_limit: PieceCount = max_pieces) -> Plan {
+fn Draft.finish(take self, piece_limit: PieceCount = max_pieces) -> Parsed {
   pieces = openings.open_walls(@walls, @openings.map(one => one.opening)) catch stray {
     fail mistake_on(@openings[stray.index].line_number, "the opening doesn't lie along a wall")
   }
@@ -166,69 +176,25 @@ fn Draft.finish(take self, piece_limit: PieceCount = max_pieces) -> Plan {
 
   path_loss = PathLoss { at_one_meter, per_decade }
   threshold = @threshold else plans.default_threshold
-  Plan { grid, noise, threshold, path_loss, transmitters: @transmitters, pieces }
+  plan = Plan { grid, noise, threshold, path_loss, transmitters: @transmitters, pieces }
+  Parsed { plan, channel_words: @channel_words }
 }
 
-// A line ends with LF, CR LF or CR alone, as an editor would show it.
-fn split_lines(text: Str) -> List<Str> { text.lines().flat_map(line => line.split('\r').list()) }
-
 // Bytes that aren't UTF-8 do no harm in a comment, and are a mistake anywhere else.
-pub fn parse(contents: [u8]) -> Plan {
+pub fn parse(contents: [u8]) -> Parsed {
   claim never panics
   claim terminates
 
   // A mistake that's found in any line is never passed over.
   claim if succeeds { Draft.add_line never failed and Draft.add never failed }
 
-  text = contents.utf8_lossy()
   var draft = Draft {}
-  for index, line in split_lines(text.trim_prefix("\u{feff}")) {
+  for index, line in plan_lines.split(contents) {
     line_number = index + 1
-    draft.add_line(line, line_number) catch mistake {
+    draft.add_line(line.item.utf8_lossy(), line_number) catch mistake {
       fail mistake_on(line_number, mistake.message)
     }
   }
 
   draft.finish()
-}
-
-const line_ends = ascii_set("\r\n")
-
-// Where each transmitter's channel number starts and ends, in a plan that `parse` has accepted.
-// This works on the bytes, since `parse` replaces those that aren't UTF-8, which moves all after
-// them.
-fn channel_spans(contents: [u8]) -> List<(Int, Int)> {
-  var spans = List<(Int, Int)>(), start = 0
-  while start < contents.size {
-    rest = contents[start..]
-    line = rest[..rest.find_in(line_ends) else rest.size]
-    item = line.cut('#').0.trim_end()
-    if item.contains(Keyword.transmitter.word) {
-      to_channel = (item.strip_suffix("fixed") else item).trim_end()
-      space = to_channel.find_last_where(byte => byte.is_space()) else panic("it has operands")
-      spans.push((start + space + 1, start + to_channel.size))
-    }
-
-    start += line.size + 1
-  }
-
-  spans
-}
-
-// Rewrites the channel numbers that change, and no other byte. `plan` is what `contents` says.
-pub fn with_channels(contents: [u8], plan: Plan, channels: [Channel]) -> List<u8> {
-  require channels.size == plan.transmitters.size
-
-  spans = channel_spans(contents)
-  var rewritten = List<u8>(), copied = 0
-  for index, channel in plan.channels() {
-    if channels[index] == channel { continue }
-    (start, end) = spans[index]
-    rewritten.extend(contents[copied..start])
-    rewritten.extend("{channels[index]}")
-    copied = end
-  }
-
-  rewritten.extend(contents[copied..])
-  rewritten
 }

@@ -1,4 +1,5 @@
 import random
+import ./drawn_plans { plan_of }
 import ./stretches { Stretch }
 
 const smallest = """
@@ -10,12 +11,12 @@ const smallest = """
   """
 
 fn mistake_in(text: Str) -> Text {
-  _ = parse(text) catch mistake { return mistake.message }
+  _ = plan_of(text) catch mistake { return mistake.message }
   "no mistake"
 }
 
 test "every kind of line is read" {
-  expect parse("{smallest}\nwall 0.30000000000000004 1e1 -0.6666666 +2 3.5") == Plan {
+  expect plan_of("{smallest}\nwall 0.30000000000000004 1e1 -0.6666666 +2 3.5") == Plan {
     grid: Grid {
       x: Axis { low: 0, high: 4_000_000, step: 500_000_000_000 },
       y: Axis { low: 0, high: 2_000_000, step: 500_000_000_000 },
@@ -38,25 +39,25 @@ test "every kind of line is read" {
 }
 
 test "the threshold is 20 dB, unless one line gives another" {
-  expect parse(smallest).threshold == 20_000_000
-  expect parse("{smallest}\nusable -2.505").threshold == -2_505_000
-  expect parse("{smallest}\nusable 10000").threshold == 10_000_000_000
+  expect plan_of(smallest).threshold == 20_000_000
+  expect plan_of("{smallest}\nusable -2.505").threshold == -2_505_000
+  expect plan_of("{smallest}\nusable 10000").threshold == 10_000_000_000
   expect mistake_in("{smallest}\nusable 20\nusable 20") == "line 7: there's already a usable line"
 }
 
 test "a transmitter is fixed if its line ends with that word" {
-  plan = parse("{smallest} # fixed\ntransmitter 1 -2 20 6 fixed# the landlord's")
+  plan = plan_of("{smallest} # fixed\ntransmitter 1 -2 20 6 fixed# the landlord's")
   expect not plan.transmitters[0].is_fixed
   expect plan.transmitters[1] == Transmitter { ..plan.transmitters[0], is_fixed: true }
 }
 
 test "comments, spacing, line order and a Windows editor's habits change nothing" {
   lines = smallest.replace(" ", " \t").lines().reversed().join(" # note\r\n\r\n")
-  expect parse(concat(["\u{feff}# caf", [0xe9], "\r\n", lines])) == parse(smallest)
+  expect plan_of(concat(["\u{feff}# caf", [0xe9], "\r\n", lines])) == plan_of(smallest)
 }
 
 test "a comment ends at a carriage return, and doesn't swallow the walls after it" {
-  expect parse("{smallest}\n# walls\rwall 2 -1 2 1 10\rwall 3 -1 3 1 10\r").pieces.size == 2
+  expect plan_of("{smallest}\n# walls\rwall 2 -1 2 1 10\rwall 3 -1 3 1 10\r").pieces.size == 2
 }
 
 test "any mix of line endings and comments gives the same plan and line numbers" (seed: u64) {
@@ -68,7 +69,7 @@ test "any mix of line endings and comments gives the same plan and line numbers"
   }
 
   expect mistake_in("{text}door").starts_with("line 9: 'door' ")
-  expect parse(text) == parse(plain)
+  expect plan_of(text) == plan_of(plain)
 }
 
 test "a mistake is reported with its line" {
@@ -117,7 +118,7 @@ test "a plan may have as many walls as the limit, and no more" {
   var draft = Draft {}
   for index, line in smallest.lines() { draft.add_line(line, index + 1) }
   for line_number in 6..=7 { draft.add_line("wall 0 0 1 1 3", line_number) }
-  expect draft.finish(piece_limit: 2).pieces.size == 2
+  expect draft.finish(piece_limit: 2).plan.pieces.size == 2
   expect draft.finish(piece_limit: 1) fails Mistake { message: "the plan has more than 1 walls" }
 }
 
@@ -127,15 +128,15 @@ test "the limit counts the walls that there are once the openings are cut" {
     draft.add_line(line, index + 1)
   }
 
-  expect draft.finish(piece_limit: 3).pieces.size == 3
+  expect draft.finish(piece_limit: 3).plan.pieces.size == 3
   expect draft.finish(piece_limit: 2) fails Mistake { message: "the plan has more than 2 walls" }
 }
 
 test "an opening is cut out of its wall as it's read, and drawn in the gap" {
-  plan = parse(
+  plan = plan_of(
     "{smallest}\n{each("wall 0 0 9 0 4\nopening 3 0 2 0 1", "opening 3 0 2 0 1\nwall 0 0 9 0 4")}"
   )
-  whole = parse("{smallest}\nwall 0 0 9 0 4")
+  whole = plan_of("{smallest}\nwall 0 0 9 0 4")
   pieces = [(0, 2, 4), (3, 9, 4), (2, 3, 1)].map(((start, end, loss)) => Piece {
     line: whole.pieces[0].line,
     loss: loss * 1_000_000,
@@ -162,8 +163,8 @@ test "an opening may span a joint, but not a gap, a bend or a change of loss" {
 test "a joint changes nothing, even beside or inside an opening that's off its wall" {
   start = "{smallest}\nopening 2 0.0001 4 -0.0001 1"
   joint = each("1", "1.99995", "2", "2.00005", "3", "4.00015", "8")
-  expect parse("{start}\nwall 9 0 {joint} 0 4\nwall 0 0 {joint} 0 4")
-    == parse("{start}\nwall 0 0 9 0 4")
+  expect plan_of("{start}\nwall 9 0 {joint} 0 4\nwall 0 0 {joint} 0 4")
+    == plan_of("{start}\nwall 0 0 9 0 4")
 }
 
 test "an opening can't stand in for another's wall, and the first without one is reported" {
@@ -186,7 +187,7 @@ test "a damaged plan is refused, or gives a finite ratio" (position: u16, new_by
   var input = concat([smallest, "\nwall 0 -1 3 -1e0 5"])
   index = Int(position) % input.size
   if new_byte is some(byte) { input[index] = byte } else { input.truncate(index) }
-  plan = parse(input) catch _ { return }
+  plan = plan_of(input) catch _ { return }
   expect plan.ratio_at(Point { x: 0, y: 0 }).is_finite()
 }
 
@@ -197,7 +198,7 @@ test "a step that divides the area evenly puts every spot in place, edge to edge
   steps = rng.between(1, 5000)
   (from, to) = (F64(low) / 1e6, F64(low + width) / 1e6)
   step = F64(width) / 1e6 / F64(steps)
-  grid = parse(smallest.replace("4 0 0 2 0.5", "{from} {from} {to} {to} {step}")).grid
+  grid = plan_of(smallest.replace("4 0 0 2 0.5", "{from} {from} {to} {to} {step}")).grid
   for axis in [grid.x, grid.y] {
     expect axis.count() == steps + 1 and axis.at(steps) == low + width
     for index in 0..steps {
@@ -205,48 +206,4 @@ test "a step that divides the area evenly puts every spot in place, edge to edge
       expect ((axis.at(index) - low) * steps - width * index).abs() < steps
     }
   }
-}
-
-fn pick(edit rng: random.Rng, texts: [Str]) -> Text { "{texts[rng.below(texts.size)]}" }
-
-// What comes between two items, perhaps with a comment that looks like one or isn't UTF-8.
-fn random_break(edit rng: random.Rng) -> List<u8> {
-  comment = pick(edit rng, ["#", " # transmitter 1 1 1 1", "\t#1 fixed #"])
-  junk = List.filled_by(rng.below(3), _ => [u8(0xe9), 0xf0, 0x80, 0][rng.below(4)])
-  ending = pick(edit rng, ["\n", "\r\n", "\r", " \n\n", "\u{c}\r\r\n"])
-  if rng.chance(0.5) { concat([comment, junk, ending]) } else { concat([ending]) }
-}
-
-test "only the channel numbers that change are rewritten" (seed: u64) {
-  var rng = random.new(seed), channels = List<Channel>()
-  var before = concat(["\u{feff}".repeat(rng.below(3))])
-  var after = copy before
-  var others = smallest.lines()[..4].map(line => "{line}"), left = rng.between(1, 4)
-  while left + others.size > 0 {
-    var ending = if left + others.size == 1 and rng.chance(0.5) {
-      []
-    } else {
-      random_break(edit rng)
-    }
-
-    if rng.below(left + others.size) < left {
-      left -= 1
-      gap = pick(edit rng, [" ", "\t", "  \u{c}"])
-      start = "{gap.repeat(rng.below(2))}transmitter{gap}1 1.0{gap}1{gap}"
-      (word, number) = [("1", 1), ("011", 11), ("0", 0)][rng.below(3)]
-      channel = [0, 1, 11, 1234][rng.below(4)]
-      channels.push(channel)
-      before.extend("{start}{word}")
-      after.extend(if channel == number { "{start}{word}" } else { "{start}{channel}" })
-      if rng.chance(0.3) { ending = concat([gap, "fixed", ending]) }
-    } else {
-      ending = concat([others.remove(0), ending])
-    }
-
-    before.extend(ending)
-    after.extend(ending)
-  }
-
-  expect with_channels(before, parse(before), channels) == after
-  expect parse(after) == parse(before).with_channels(channels)
 }

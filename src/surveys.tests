@@ -1,8 +1,8 @@
-import ./plan_file
+import ./drawn_plans { plan_of }
 
 fn plan_with(grid: Str, transmitters: Int) -> Plan {
   lines = "transmitter 0 0 0 1 fixed\n".repeat(transmitters)
-  plan_file.parse("grid {grid}\nnoise -90\nloss-at-1m 40\nloss-per-decade 20\n{lines}")
+  plan_of("grid {grid}\nnoise -90\nloss-at-1m 40\nloss-per-decade 20\n{lines}")
 }
 
 test "spots times transmitters may come to 20 million, and no more" {
@@ -16,7 +16,7 @@ test "spots times transmitters may come to 20 million, and no more" {
 }
 
 test "a survey counts the spots that the report would, on any channels" {
-  plan = plan_file.parse("""
+  plan = plan_of("""
     grid 0 0 9 4 1
     noise -70
     loss-at-1m 40

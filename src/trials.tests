@@ -1,6 +1,5 @@
 import random
-import ./drawn_plans { random_plan }
-import ./plan_file
+import ./drawn_plans { plan_of, random_plan }
 import ./decibels
 
 // The plain way, which works out every spot's ratio for each trial.
@@ -56,7 +55,7 @@ test "the counts are exact where a ratio is about halfway between two hundredths
 test "the counts are exact in large zones, and with every number at its limit" {
   var rng = random.new(1)
   radios = "transmitter 0 0 10000 1\ntransmitter 0 0 10000 1\ntransmitter 50 9 -10000 1"
-  plan = plan_file.parse(
+  plan = plan_of(
     each(
       "grid 0 0 60 60 1\nnoise -90\nloss-at-1m 40\nloss-per-decade 30\nusable 6\n"
         + "transmitter 0 0 20 1\ntransmitter 60 60 20 1\ntransmitter 50 9 0 1",
