@@ -33,26 +33,37 @@ fn Search.choice(self, number: Int) -> Trial {
   moves
 }
 
-// Puts the lowest spare channels in place of those that the choice has, in the plan's order. The
-// same transmitters then share a channel, so the same spots are usable.
-fn renumbered(take choice: Trial, spare: [Channel], taken: Set<Channel>) -> Trial {
+// A listed channel is spare if it's not in use. Spare channels are all alike, since only who shares
+// a channel matters. So when `count` transmitters move, just that many spares need to be tried.
+fn Search.lowest_spares(self, in_use: Set<Channel>, count: Int) -> List<Channel> {
+  var spares = List<Channel>()
+  for channel in @listed {
+    if spares.size == count { break }
+    if not in_use.has(channel) { spares.push(channel) }
+  }
+
+  spares
+}
+
+// Puts the lowest spare channels in place of those that the choice has, in the plan's order.
+fn renumbered(take choice: Trial, spares: [Channel], taken: Set<Channel>) -> Trial {
   var renamed = Map<Channel, Channel>()
   for edit move in reverse choice {
     if taken.has(move.channel) { continue }
-    if not renamed.has(move.channel) { renamed[move.channel] = spare[renamed.size] }
+    if not renamed.has(move.channel) { renamed[move.channel] = spares[renamed.size] }
     move.channel = renamed.get(move.channel) else panic("it has been renamed")
   }
 
   choice
 }
 
-// A channel is spare if no fixed transmitter is on it. Choices that differ only in which of those
-// they use are counted just once.
-fn Search.count_usable(self, channels: [Channel], choices: [Trial]) -> List<Int> {
-  spare = @listed.filter(channel => not @taken.has(channel))
-  plain = choices.map(choice => renumbered(choice, spare, @taken))
+// The usable spots for each choice. A choice moves every free transmitter, so only the fixed ones'
+// channels are in use. Those that differ only in their spare channels are counted just once.
+fn Search.usable_by_choice(self, channels: [Channel], choices: [Trial]) -> List<Int> {
+  spares = @lowest_spares(@taken, @free.size)
+  plain = choices.map(choice => renumbered(choice, spares, @taken))
   distinct = Set.of(plain).keys()
-  counts = trials.count_usable(@survey, @floor, channels, distinct)
+  counts = trials.usable_by_trial(@survey, @floor, channels, distinct)
   usable = Map.of_pairs(List.filled_by(distinct.size, at => (distinct[at], counts[at])))
   plain.map(choice => usable.get(choice) else panic("each has been counted"))
 }
@@ -61,7 +72,7 @@ fn Search.try_all(self, edit channels: [Channel], original: [Channel], choices: 
   claim @may_change(old channels, channels)
 
   all = List.filled_by(choices, number => @choice(number))
-  usable = @count_usable(channels, all)
+  usable = @usable_by_choice(channels, all)
   ranks = List.filled_by(choices, number => {
     changes = all[number].count(move => move.channel != original[move.transmitter])
     (-usable[number], changes, number)
@@ -79,11 +90,11 @@ fn Search.neighbors(self, channels: [Channel], transmitter: Size) -> List<Trial>
   own = channels[transmitter]
   var found: List<Trial> = [[]]
 
-  // Empty channels are all alike, so only the lowest is tried.
+  // All the others stay where they are, so their channels are in use too.
   in_use = Set.of(channels)
-  empty = @listed.first_where(channel => not in_use.has(channel))
+  spares = @lowest_spares(in_use, 1)
   for channel in @listed {
-    if channel != own and (in_use.has(channel) or channel == empty) {
+    if channel != own and (in_use.has(channel) or spares.has(channel)) {
       found.push([Move { transmitter, channel }])
     }
   }
@@ -108,8 +119,10 @@ fn Search.climb(self, edit channels: [Channel]) {
   while has_gained {
     has_gained = false
     for transmitter in @free {
+      // These aren't whole choices. Renumbering one would change who it shares a channel with,
+      // among the free transmitters that it leaves alone, so each is counted just as it is.
       neighbors = @neighbors(channels, transmitter)
-      usable = trials.count_usable(@survey, @floor, channels, neighbors)
+      usable = trials.usable_by_trial(@survey, @floor, channels, neighbors)
       best = usable.find_max_by(count => count) else panic("there's at least one neighbor")
       if usable[best] > usable[0] {
         trials.apply(edit channels, neighbors[best])

@@ -41,7 +41,12 @@ fn steps_through(start: [Channel], trials: [Trial]) -> List<List<Change>> {
 // How many parts the zones are split into, for the cores to share.
 const parts = 64
 
-pub fn count_usable(survey: Survey, floor: [Zone], start: [Channel], trials: [Trial]) -> List<Int> {
+pub fn usable_by_trial(
+  survey: Survey,
+  floor: [Zone],
+  start: [Channel],
+  trials: [Trial],
+) -> List<Int> {
   steps = steps_through(start, trials)
   parallel.fold(
     floor.size,

@@ -10,7 +10,7 @@ fn expect_exact_counts(survey: Survey, start: [Channel], trials: [Trial]) {
     survey.count_usable(channels)
   })
 
-  expect count_usable(survey, zones.divide(survey), start, trials) == expected
+  expect usable_by_trial(survey, zones.divide(survey), start, trials) == expected
 }
 
 fn random_trials(edit rng: random.Rng, transmitters: Int) -> List<Trial> {

@@ -43,11 +43,11 @@ fn Zone.of(survey: Survey, take strongest: List<Size>, candidates: [Size]) -> Zo
   var always_usable = 0, spots = List<Size>(), capacity = List<Int>(), by_spot = List<List<Int>>()
   for spot in candidates {
     bearable = survey.levels[strongest[0]][spot] - least_ratio(survey.threshold)
-    spare = budget - load_of(survey.noise, bearable)
-    if spare < -margin(survey) { continue }  // It's weak on any channels.
+    beyond_noise = budget - load_of(survey.noise, bearable)
+    if beyond_noise < -margin(survey) { continue }  // It's weak on any channels.
 
     loads = survey.levels.map(levels => load_of(levels[spot], bearable))
-    room = spare + loads[strongest[0]]
+    room = beyond_noise + loads[strongest[0]]
     if room - loads.sum() > margin(survey) {
       always_usable += 1
     } else {
