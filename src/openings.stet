@@ -97,6 +97,8 @@ fn pieces_of(wall: Wall, openings: [Opening]) -> List<Piece> {
   gaps = gaps_in(wall.line, nearby)
   left = what_is_left(Wall { ..wall, loss }, gaps)
   drawn = draw_on(wall.line, nearby)
+
+  // What's known for the nearby openings holds for them all.
   prove may_have_loss(wall, loss, openings)
   prove every gap in gaps { is_opened(gap, wall.line, openings) }
   prove every opening in openings { is_among(opening, wall.line, gaps) }

@@ -105,7 +105,6 @@ fn has_gap(line: Segment, covers: [Segment]) -> Bool {
 
   var reached = line.from
   for index, cover in covers {
-    invariant line.holds(reached) and line.position(reached) >= 0
     invariant every done in covers[..index] { line.position(done.to) <= line.position(reached) }
     invariant if index == 0 {
       reached == line.from

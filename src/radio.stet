@@ -95,7 +95,6 @@ pub fn ratio_for(signals: [Signal], at: Size, noise: Level) -> F64 {
   var unwanted = interference(signals, at)
   unwanted.push(noise)
   own = decibels.from_units(signal.level) - decibels.combine(unwanted)
-  prove unwanted == rivals(signals, at) + [noise]
   prove every other, rival in signals {
     if other != at and rival.channel == signal.channel { unwanted.has(rival.level) }
   }

@@ -81,6 +81,7 @@ proof fn reach_is_one_stretch(
   claim every at in head + 1..positions - tail { is_within(margin, from, to, at, positions) }
 
   prove every at in head + 1..positions - tail { is_within(margin, from, to, at, positions) } by {
+    // It's not beyond the margin on the side that it starts on.
     stays_within(from, to, positions, margin, head, at)
 
     // The same, from the other end.

@@ -87,7 +87,7 @@ proof fn margin_is_between(
 
   spec (low, high) = if from <= to { (start, end) } else { (end, start) }
   spec middle = blend(from, to, share, whole)
-  mul_monotonic(start * whole, share * extent, (to - from).abs())
+  mul_monotonic(start * whole, share * extent, (to - from).abs())  // Offsets keep their order.
   mul_monotonic(share * extent, end * whole, (to - from).abs())  // So `middle` is between the two.
   order_is_kept(blend(from, to, low, extent), middle, margin, extent, whole)
   order_is_kept(-blend(from, to, high, extent), -middle, margin, extent, whole)

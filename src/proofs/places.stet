@@ -74,7 +74,6 @@ pub proof fn a_corner_adds_one_crossing(
 
   if corner.size > 0 { common_point_meets(touches, ray.extent() * share, whole) }
   crossings.one_crossing(touches)
-  prove (others + corner).filter_map(piece => piece.touch(ray)) == rest + touches
   crossings.a_union_costs_no_more(rest + touches, rest, touches, Int.max_value())
 }
 
